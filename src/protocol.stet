@@ -1,0 +1,42 @@
+// What the nodes say to each other, and what they ask of the machine that they run on.
+
+pub type Node = counter(Text) | server(Text) | recovery
+
+// What a cell holds, which is none if the cell doesn't exist.
+pub type Value = Text?
+
+// The share of a request that falls to one server. Each key names a cell there, such as a board.
+pub data Part {
+  compares: Map<Text, Value> = Map(),
+  reads: Set<Text> = Set(),
+  writes: Map<Text, Value> = Map(),
+}
+
+// One try at a request. Every message names all of its servers, so that whoever hears of it can
+// collect the votes without the counter.
+pub data Attempt { request: Text, number: Int, servers: List<Text> }
+
+pub data Reading { key: Text, value: Value }
+pub data Mismatch { key: Text, expected: Value, found: Value }
+
+pub type Vote =
+  | yes(List<Reading>)
+  | mismatched(List<Mismatch>)  // No, because these comparisons failed.
+  | busy(Text)                  // No, because another request has locked this key.
+  | forced                      // No, because the recovery node asked before the request came.
+
+pub type Outcome = committed | aborted
+
+pub type Message =
+  | prepare(Attempt, Part)    // Check this part, and vote.
+  | force(Attempt)            // Send your vote, and make it a no if you have none.
+  | vote(Attempt, Vote)
+  | decide(Attempt, Outcome)
+  | stalled(Attempt)          // I voted long ago, and haven't heard the outcome.
+
+// What a node waits for. How long each takes is up to the machine, and no rule depends on it.
+pub type Wait = disk | outcome
+
+pub data Timer { wait: Wait, attempt: Attempt }
+
+pub type Effect = send(to: Node, Message) | start(Timer)

@@ -1,0 +1,93 @@
+const north = Node.counter("north")
+
+fn attempt_at(request: Str) -> Attempt { Attempt { request, number: 1, servers: ["boards"] } }
+fn stocked() -> Server { Server.new(Map.of_pairs([("oak", "free"), ("ash", "sold")])) }
+
+fn claiming(key: Str, owner: Str) -> Part {
+  var part = Part {}
+  part.compares[key] = "free"
+  part.writes[key] = owner
+  part
+}
+
+fn reading(key: Str) -> Part {
+  var part = Part {}
+  part.reads.add(key)
+  part
+}
+
+// Delivers a message, lets the disk finish, and returns the vote that's sent.
+fn Server.vote_on(edit self, message: Message) -> Vote? {
+  var effects = @receive(north, message)
+  if effects.first() is some(:start(timer)) { effects = @wake(copy timer) }
+  if effects.first() is some(:send(_, :vote(_, vote))) { vote } else { none }
+}
+
+test "a yes changes nothing until it commits, and then only once" {
+  var server = stocked()
+  first = attempt_at("first")
+  expect server.vote_on(:prepare(first, claiming("oak", "ann"))) == :yes([])
+  expect server.disk.cells["oak"] == "free"
+  _ = server.receive(north, :decide(first, :committed))
+  expect server.disk.cells["oak"] == "ann"
+
+  var removal = Part {}
+  removal.writes["oak"] = none
+  _ = server.vote_on(:prepare(attempt_at("second"), removal))
+  _ = server.receive(north, :decide(attempt_at("second"), :committed))
+  expect server.vote_on(:prepare(first, claiming("oak", "ann"))) == :yes([])
+  _ = server.receive(north, :decide(first, :committed))
+  expect not server.disk.cells.has("oak")
+}
+
+test "every failed comparison is named" {
+  var server = stocked(), part = claiming("ash", "ann")
+  part.compares["oak"] = none
+  part.compares["elm"] = none
+  expect server.vote_on(:prepare(attempt_at("a"), part)) == :mismatched([
+    Mismatch { key: "ash", expected: "free", found: "sold" },
+    Mismatch { key: "oak", expected: none, found: "free" },
+  ])
+}
+
+test "a forced no outlasts a crash and the delayed request" {
+  var server = stocked()
+  expect server.vote_on(:force(attempt_at("a"))) == :forced
+  _ = server.restart()
+  expect server.vote_on(:prepare(attempt_at("a"), claiming("oak", "ann"))) == :forced
+  expect server.vote_on(:prepare(attempt_at("b"), claiming("oak", "bob"))) == :yes([])
+}
+
+test "a vote isn't told before it's on disk, and a crash loses it" {
+  var server = stocked()
+  attempt = attempt_at("a")
+  write = Timer { wait: :disk, attempt }
+  expect server.receive(north, :prepare(attempt, claiming("oak", "ann"))) == [:start(write)]
+  expect server.receive(:recovery, :force(attempt)).is_empty()
+  expect server.restart().is_empty()
+  expect server.wake(write).is_empty()
+  expect server.vote_on(:force(attempt)) == :forced
+}
+
+test "a yes keeps its lock through a crash, and asks for the outcome until it comes" {
+  var server = stocked()
+  attempt = attempt_at("a")
+  wait = Timer { wait: :outcome, attempt }
+  _ = server.vote_on(:prepare(attempt, claiming("oak", "ann")))
+  expect server.restart() == [:start(wait)]
+  expect server.vote_on(:force(attempt)) == :yes([])
+  expect server.vote_on(:prepare(attempt_at("b"), reading("oak"))) == :busy("oak")
+  expect server.wake(wait) == [:send(:recovery, :stalled(attempt)), :start(wait)]
+
+  _ = server.receive(:recovery, :decide(attempt, :aborted))
+  expect server.wake(wait).is_empty()
+  expect server.vote_on(:prepare(attempt_at("c"), claiming("oak", "cy"))) == :yes([])
+}
+
+test "readers share a cell, and keep a writer out even before their votes are on disk" {
+  var server = stocked()
+  _ = server.receive(north, :prepare(attempt_at("a"), reading("oak")))
+  expect server.vote_on(:prepare(attempt_at("b"), claiming("oak", "bob"))) == :busy("oak")
+  expect server.vote_on(:prepare(attempt_at("c"), reading("oak")))
+    == :yes([Reading { key: "oak", value: "free" }])
+}
