@@ -28,11 +28,11 @@ pub type Vote =
 pub type Outcome = committed | aborted
 
 pub type Message =
-  | prepare(Attempt, Part)    // Check this part, and vote.
-  | force(Attempt)            // Send your vote, and make it a no if you have none.
+  | prepare(Attempt, Part)  // Check this part, and vote.
+  | force(Attempt)          // Send your vote, and make it a no if you have none.
   | vote(Attempt, Vote)
   | decide(Attempt, Outcome)
-  | stalled(Attempt)          // I voted long ago, and haven't heard the outcome.
+  | stalled(Attempt)  // I voted long ago, and haven't heard the outcome.
 
 // What a node waits for. How long each takes is up to the machine, and no rule depends on it.
 pub type Wait = disk | outcome

@@ -16,11 +16,91 @@ pub data Disk {
 pub data Draft { vote: Vote, locked: Part, asker: Node }
 
 pub type Server { pub readonly disk: Disk, pub readonly drafts: Map<Attempt, Draft> = Map() }
+  // No vote on disk ever changes, and a forced no is one of them.
+  claim every method { keeps_votes(old @disk, @disk) }
   claim every attempt, _ in @drafts { not @disk.votes.has(attempt) }
+
+  // Each attempt that has a vote is either undecided or decided, so none is applied twice.
+  claim every attempt: Attempt {
+    @disk.votes.has(attempt) == (@disk.undecided.has(attempt) or @disk.outcomes.has(attempt))
+  }
+  claim every attempt, _ in @disk.undecided { not @disk.outcomes.has(attempt) }
+
+  // What a yes compared is still so when it's decided.
+  claim every attempt: Attempt {
+    if locked_by(@disk, @drafts, attempt) is some(part) { comparisons_hold(@disk.cells, part) }
+  }
+
+  // No undecided attempt writes a cell that another compares, reads or writes.
+  claim every a: Attempt {
+    every b: Attempt {
+      if a != b and locked_by(@disk, @drafts, a) is some(first) {
+        if locked_by(@disk, @drafts, b) is some(second) { leaves_alone(first, second) }
+      }
+    }
+  }
+
+pub spec fn keeps_votes(before: Disk, after: Disk) -> Bool {
+  every attempt, vote in before.votes { after.votes.get(attempt) == vote }
+}
+
+pub spec fn comparisons_hold(cells: Map<Text, Text>, part: Part) -> Bool {
+  every key, expected in part.compares { cells.get(key) == expected }
+}
+
+spec fn locked_by(disk: Disk, drafts: Map<Attempt, Draft>, attempt: Attempt) -> Part? {
+  if drafts.get(attempt) is some(draft) { draft.locked } else { disk.undecided.get(attempt) }
+}
+
+spec fn leaves_alone(writer: Part, other: Part) -> Bool {
+  every key, _ in writer.writes {
+    not other.compares.has(key) and not other.reads.has(key) and not other.writes.has(key)
+  }
+}
+
+// Every write of the part has been made, and no other cell has changed.
+pub spec fn is_applied(part: Part, before: Map<Text, Text>, after: Map<Text, Text>) -> Bool {
+  every key: Text {
+    after.get(key) == if part.writes.has(key) { part.writes[key] } else { before.get(key) }
+  }
+}
+
+// A server sends only votes that are on its disk, and never an outcome.
+pub spec fn is_backed_by(disk: Disk, effect: Effect) -> Bool {
+  match effect {
+    :send(_, :vote(attempt, vote)) => disk.votes.get(attempt) == vote
+    :send(_, :stalled(_)) | :start(_) => true
+    else => false
+  }
+}
 
 pub fn Server.new(take cells: Map<Text, Text>) -> Server { Server { disk: Disk { cells } } }
 
 pub fn Server.receive(edit self, from: Node, message: Message) -> List<Effect> {
+  claim every effect in result { is_backed_by(@disk, effect) }
+
+  // Only a commit changes a cell, and it makes all of its part's writes.
+  claim if message is :decide(attempt, :committed) and (old @disk).undecided.has(attempt) {
+    is_applied((old @disk).undecided[attempt], old @disk.cells, @disk.cells)
+  } else {
+    identical(@disk.cells, old @disk.cells)
+  }
+
+  // The only outcome that it records is the one that it's told.
+  claim every attempt, outcome in @disk.outcomes {
+    (old @disk).outcomes.get(attempt) == outcome or message == :decide(attempt, outcome)
+  }
+
+  // A new vote is a yes only for a part whose comparisons all hold, and it locks just that part.
+  claim every attempt, draft in @drafts {
+    if not (old @drafts).has(attempt) and draft.vote is :yes(_) {
+      message is :prepare(asked, part)
+        and asked == attempt
+        and comparisons_hold(@disk.cells, part)
+        and identical(draft.locked, part)
+    }
+  }
+
   match message {
     :prepare(attempt, part) => @answer(from, attempt, part)
     :force(attempt) => @answer(from, attempt, none)
@@ -33,6 +113,18 @@ pub fn Server.receive(edit self, from: Node, message: Message) -> List<Effect> {
 }
 
 pub fn Server.wake(edit self, timer: Timer) -> List<Effect> {
+  claim every effect in result { is_backed_by(@disk, effect) }
+  claim identical(@disk.cells, old @disk.cells) and identical(@disk.outcomes, old @disk.outcomes)
+
+  // What reaches the disk is a draft, unchanged.
+  claim every attempt, vote in @disk.votes {
+    if not (old @disk).votes.has(attempt) {
+      (old @drafts).get(attempt) is some(draft)
+        and vote == draft.vote
+        and identical(@disk.undecided[attempt], draft.locked)
+    }
+  }
+
   match timer.wait {
     :disk => @finish_write(timer.attempt)
     :outcome => @ask_for_outcome(timer.attempt)
@@ -41,6 +133,9 @@ pub fn Server.wake(edit self, timer: Timer) -> List<Effect> {
 
 // Comes back from a crash with only what's on disk.
 pub fn Server.restart(edit self) -> List<Effect> {
+  claim identical(@disk, old @disk)
+  claim every effect in result { effect is :start(_) }
+
   @drafts.clear()
   @disk.undecided.map((attempt, _) => Effect.start(Timer { wait: :outcome, attempt }))
 }
@@ -61,6 +156,14 @@ fn Server.answer(edit self, asker: Node, attempt: Attempt, part: Part?) -> List<
 }
 
 fn Server.judge(self, part: Part) -> Vote {
+  spec is_free = every attempt: Attempt {
+    if locked_by(@disk, @drafts, attempt) is some(other) {
+      leaves_alone(part, other) and leaves_alone(other, part)
+    }
+  }
+
+  claim (result is :yes(_)) == (is_free and comparisons_hold(@disk.cells, part))
+
   // Locks come first, since a locked cell may be about to change.
   for _, locked in @disk.undecided {
     if contested_key(part, locked) is some(key) { return :busy(key) }
@@ -77,6 +180,8 @@ fn Server.judge(self, part: Part) -> Vote {
 
 // Finds a key that one part writes and the other uses.
 fn contested_key(a: Part, b: Part) -> Text? {
+  claim (result is none) == (leaves_alone(a, b) and leaves_alone(b, a))
+
   for key, _ in a.writes {
     if uses_key(b, key) { return key }
   }
@@ -93,6 +198,8 @@ fn uses_key(part: Part, key: Text) -> Bool {
 }
 
 fn failed_comparisons(cells: Map<Text, Text>, part: Part) -> List<Mismatch> {
+  claim result.is_empty() == comparisons_hold(cells, part)
+
   var mismatches = List<Mismatch>()
   for key, expected in part.compares {
     found: Value = cells.get(key)
@@ -122,6 +229,8 @@ fn Server.settle(edit self, attempt: Attempt, outcome: Outcome) {
 }
 
 fn apply_writes(edit cells: Map<Text, Text>, part: Part) {
+  claim is_applied(part, old cells, cells)
+
   for key, value in part.writes {
     if value is some(text) { cells[key] = text } else { cells.swap_remove(key) }
   }
