@@ -12,6 +12,9 @@ pub data Part {
   writes: Map<Text, Value> = Map(),
 }
 
+// Each server's part, by the server's name. No two requests may have the same name.
+pub data Request { name: Text, parts: Map<Text, Part> } where not parts.is_empty()
+
 // One try at a request. Every message names all of its servers, so that whoever hears of it can
 // collect the votes without the counter.
 pub data Attempt { request: Text, number: Int, servers: List<Text> }
@@ -35,8 +38,15 @@ pub type Message =
   | stalled(Attempt)  // I voted long ago, and haven't heard the outcome.
 
 // What a node waits for. How long each takes is up to the machine, and no rule depends on it.
-pub type Wait = disk | outcome
+pub type Wait =
+  | disk     // A server's write is finishing.
+  | outcome  // A server has voted.
+  | votes    // A counter or the recovery node has asked for votes.
+  | turn     // A counter is backing off before its next attempt.
 
 pub data Timer { wait: Wait, attempt: Attempt }
 
-pub type Effect = send(to: Node, Message) | start(Timer)
+// An outcome for people to read, with each server's vote.
+pub data Report { attempt: Attempt, outcome: Outcome, votes: Map<Text, Vote> }
+
+pub type Effect = send(to: Node, Message) | start(Timer) | report(Report)

@@ -1,0 +1,62 @@
+// A cutting counter's rules. It coordinates its own requests, and keeps nothing durable.
+import ./protocol { Attempt, Effect, Message, Node, Part, Report, Timer, Vote, Request }
+import ./tally
+
+pub type AttemptLimit = Int where it >= 1
+
+pub data Open { parts: Map<Text, Part>, votes: Map<Text, Vote> = Map() }
+
+pub type Counter { attempt_limit: AttemptLimit, pub readonly open: Map<Attempt, Open> = Map() }
+  // An attempt involves exactly the servers that its request has a part for.
+  claim every attempt, open in @open { attempt.servers == open.parts.keys() }
+
+pub fn Counter.new(attempt_limit: AttemptLimit) -> Counter { Counter { attempt_limit } }
+
+pub fn Counter.submit(edit self, request: Request) -> List<Effect> {
+  attempt = Attempt { request: request.name, number: 1, servers: request.parts.keys() }
+  @open[attempt] = Open { parts: request.parts }
+  @ask_for_votes(attempt)
+}
+
+pub fn Counter.receive(edit self, from: Node, message: Message) -> List<Effect> {
+  :server(server) = from else return []
+  :vote(attempt, vote) = message else return []
+  edit open = @open.get(attempt) else return []
+  open.votes[server] = vote
+  outcome = tally.outcome(attempt, open.votes) else return []
+
+  Open { parts, votes } = @open.swap_remove(attempt) else panic("the attempt was just found")
+  var effects = tally.announce(Report { attempt, outcome, votes })
+  if outcome == :aborted and not has_mismatch(votes) and attempt.number < @attempt_limit {
+    // The old attempt's no is final, so the request needs a new one.
+    next = Attempt { ..attempt, number: attempt.number + 1 }
+    @open[next] = Open { parts }
+    effects.push(:start(Timer { wait: :turn, attempt: next }))
+  }
+
+  effects
+}
+
+pub fn Counter.wake(self, timer: Timer) -> List<Effect> { @ask_for_votes(timer.attempt) }
+
+pub fn Counter.restart(edit self) {
+  claim @open.is_empty()
+
+  @open.clear()
+}
+
+// The first commit message carries the whole part, so that one exchange checks it and votes.
+fn Counter.ask_for_votes(self, attempt: Attempt) -> List<Effect> {
+  open = @open.get(attempt) else return []
+  var effects = List<Effect>()
+  for server, part in open.parts {
+    if not open.votes.has(server) {
+      effects.push(:send(:server(server), :prepare(attempt, part)))
+    }
+  }
+
+  effects.push(:start(Timer { wait: :votes, attempt }))
+  effects
+}
+
+fn has_mismatch(votes: Map<Text, Vote>) -> Bool { votes.any((_, vote) => vote is :mismatched(_)) }

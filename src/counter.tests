@@ -1,0 +1,72 @@
+const boards = Node.server("boards")
+const queue = Node.server("queue")
+
+fn numbered(number: Int) -> Attempt {
+  Attempt { request: "order", number, servers: ["boards", "queue"] }
+}
+
+fn reading(key: Str) -> Part {
+  var part = Part {}
+  part.reads.add(key)
+  part
+}
+
+fn order() -> Request {
+  parts = Map.of_pairs<Text, Part>([("boards", reading("oak")), ("queue", reading("next"))])
+  Request { name: "order", parts }
+}
+
+// Gives the counter a yes from boards and this vote from queue.
+fn Counter.hear(edit self, number: Int, vote: Vote) -> List<Effect> {
+  _ = @receive(boards, :vote(numbered(number), :yes([])))
+  @receive(queue, :vote(numbered(number), vote))
+}
+
+test "each server gets its own part, and only the silent ones get it again" {
+  var counter = Counter.new(3)
+  attempt = numbered(1)
+  timer = Timer { wait: :votes, attempt }
+  to_boards = Effect.send(boards, :prepare(attempt, reading("oak")))
+  to_queue = Effect.send(queue, :prepare(attempt, reading("next")))
+  expect counter.submit(order()) == [to_boards, to_queue, :start(timer)]
+  for _ in 0..2 {
+    expect counter.receive(boards, :vote(attempt, :yes([]))).is_empty()
+  }
+
+  expect counter.wake(timer) == [to_queue, :start(timer)]
+}
+
+test "the last yes commits" {
+  var counter = Counter.new(3)
+  _ = counter.submit(order())
+  effects = counter.hear(1, :yes([]))
+  decision = Message.decide(numbered(1), :committed)
+  expect effects[0] is :report(Report { outcome: :committed, .. })
+  expect effects[1..] == [Effect.send(boards, decision), Effect.send(queue, decision)]
+  expect counter.open.is_empty()
+}
+
+test "a failed comparison isn't tried again" {
+  var counter = Counter.new(3)
+  _ = counter.submit(order())
+  effects = counter.hear(1, :mismatched([]))
+  expect effects[0] is :report(Report { outcome: :aborted, .. })
+  expect counter.open.is_empty()
+}
+
+test "any other no is tried again, up to the limit, and old votes don't count" {
+  var counter = Counter.new(2)
+  _ = counter.submit(order())
+  effects = counter.hear(1, each(Vote.forced, Vote.busy("next")))
+  expect effects.last() == Effect.start(Timer { wait: :turn, attempt: numbered(2) })
+  expect counter.hear(1, :yes([])).is_empty()
+  expect counter.hear(2, :forced)[0] is :report(Report { outcome: :aborted, .. })
+  expect counter.open.is_empty()
+}
+
+test "a restarted counter remembers nothing" {
+  var counter = Counter.new(3)
+  _ = counter.submit(order())
+  counter.restart()
+  expect counter.hear(1, :yes([])).is_empty()
+}
