@@ -19,6 +19,17 @@ pub fn Counter.submit(edit self, request: Request) -> List<Effect> {
 }
 
 pub fn Counter.receive(edit self, from: Node, message: Message) -> List<Effect> {
+  // Only an abort leads to another attempt, so that a request isn't carried out twice.
+  claim every next, open in @open {
+    (old @open).has(next)
+      or (result.first() is some(:report(report))
+        and report.outcome == :aborted
+        and not @open.has(report.attempt)
+        and next.request == report.attempt.request
+        and next.number == report.attempt.number + 1
+        and identical(open.parts, (old @open)[report.attempt].parts))
+  }
+
   :server(server) = from else return []
   :vote(attempt, vote) = message else return []
   edit open = @open.get(attempt) else return []
@@ -47,9 +58,14 @@ pub fn Counter.restart(edit self) {
 
 // The first commit message carries the whole part, so that one exchange checks it and votes.
 fn Counter.ask_for_votes(self, attempt: Attempt) -> List<Effect> {
+  claim every effect in result { tally.is_question(effect) }
+  claim every effect in result { carries_own_part(@open, effect) }
+
   open = @open.get(attempt) else return []
   var effects = List<Effect>()
   for server, part in open.parts {
+    invariant every effect in effects { carries_own_part(@open, effect) }
+
     if not open.votes.has(server) {
       effects.push(:send(:server(server), :prepare(attempt, part)))
     }
@@ -57,6 +73,15 @@ fn Counter.ask_for_votes(self, attempt: Attempt) -> List<Effect> {
 
   effects.push(:start(Timer { wait: :votes, attempt }))
   effects
+}
+
+// A server is asked about its own part of the request, and no other.
+spec fn carries_own_part(attempts: Map<Attempt, Open>, effect: Effect) -> Bool {
+  :send(to, :prepare(attempt, part)) = effect else return true
+  to is :server(server)
+    and attempts.get(attempt) is some(open)
+    and open.parts.has(server)
+    and identical(part, open.parts[server])
 }
 
 fn has_mismatch(votes: Map<Text, Vote>) -> Bool { votes.any((_, vote) => vote is :mismatched(_)) }

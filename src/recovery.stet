@@ -46,6 +46,8 @@ fn Recovery.count(edit self, server: Text, attempt: Attempt, vote: Vote) -> List
 // Silence never counts as a no, since the server may have a yes on disk. The server itself has to
 // write the forced no.
 fn Recovery.ask_for_votes(self, attempt: Attempt) -> List<Effect> {
+  claim every effect in result { tally.is_question(effect) }
+
   votes = @tallies.get(attempt) else return []
   var effects = List<Effect>()
   for server in attempt.servers {

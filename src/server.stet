@@ -88,7 +88,8 @@ pub fn Server.receive(edit self, from: Node, message: Message) -> List<Effect> {
 
   // The only outcome that it records is the one that it's told.
   claim every attempt, outcome in @disk.outcomes {
-    (old @disk).outcomes.get(attempt) == outcome or message == :decide(attempt, outcome)
+    (old @disk).outcomes.get(attempt) == outcome
+      or (message is :decide(told, decided) and told == attempt and decided == outcome)
   }
 
   // A new vote is a yes only for a part whose comparisons all hold, and it locks just that part.

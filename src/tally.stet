@@ -1,6 +1,6 @@
 // The rule that turns votes into an outcome. Counters and the recovery node both follow it, which
 // is why they can't disagree.
-import ./protocol { Attempt, Effect, Outcome, Report, Vote }
+import ./protocol { Attempt, Effect, Message, Node, Outcome, Report, Vote }
 
 // Returns none until every involved server has voted.
 pub fn outcome(attempt: Attempt, votes: Map<Text, Vote>) -> Outcome? {
@@ -12,8 +12,24 @@ pub fn outcome(attempt: Attempt, votes: Map<Text, Vote>) -> Outcome? {
   if attempt.servers.all(server => votes[server] is :yes(_)) { :committed } else { :aborted }
 }
 
+// The effect reports this outcome, or sends it.
+pub spec fn is_announcement(effect: Effect, report: Report) -> Bool {
+  match effect {
+    :report(given) => identical(given, report)
+    :send(_, :decide(attempt, decided)) => attempt == report.attempt and decided == report.outcome
+    else => false
+  }
+}
+
+// The effect only asks for votes, or waits.
+pub spec fn is_question(effect: Effect) -> Bool {
+  effect is :send(_, :prepare(_, _)) | :send(_, :force(_)) | :start(_)
+}
+
 // Reports an outcome, and sends it to every involved server.
 pub fn announce(report: Report) -> List<Effect> {
+  claim every effect in result { is_announcement(effect, report) }
+
   var effects: List<Effect> = [:report(report)]
   for server in report.attempt.servers {
     effects.push(:send(:server(server), :decide(report.attempt, report.outcome)))
