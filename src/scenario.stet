@@ -1,0 +1,230 @@
+// A scenario is a yard's nodes, its opening stock, its requests and the faults that befall them.
+// README.md describes the text.
+import ./counter { AttemptLimit }
+import ./protocol { Node, Part, Request, Value }
+
+pub type Millis = Int where 0 <= it <= 0xffff_ffff
+pub type Percent = Int where 0 <= it <= 100
+
+pub type Action = submit(counter: Text, Request) | crash(Node) | restart(Node)
+pub data Event { at: Millis, action: Action }
+
+// What happens to the messages that are sent on one link from `from` until just before `until`.
+pub data LinkFault { from: Millis, until: Millis, harm: Harm }
+pub type Harm = drop | delay(Millis)
+
+pub data Latency { least: Millis, most: Millis } where least <= most
+
+pub data Network {
+  latency: Latency = Latency { least: 5, most: 5 },
+  loss: Percent = 0,
+  duplication: Percent = 0,
+  faults: Map<(Node, Node), List<LinkFault>> = Map(),
+}
+
+pub data Scenario {
+  stock: Map<Text, Map<Text, Text>> = Map(),  // Each server's opening cells.
+  counters: Set<Text> = Set(),
+  events: List<Event> = [],
+  network: Network = Network {},
+  attempt_limit: AttemptLimit = 10,
+  stop_at: Millis? = none,
+}
+
+pub data Invalid { line_number: Int, problem: Text }
+
+pub fn parse(text: Str) -> Scenario {
+  var parser = Parser {}
+  for index, line in text.lines() {
+    parser.line_number = index + 1
+    parser.read_line(line)
+  }
+
+  parser.finish_request()
+  parser.scenario
+}
+
+// A request whose lines are still being read.
+data Unfinished {
+  line_number: Int,
+  name: Text,
+  counter: Text,
+  at: Millis,
+  parts: Map<Text, Part> = Map(),
+}
+
+type Parser {
+  scenario: Scenario = Scenario {},
+  line_number: Int = 0,
+  request: Unfinished? = none,
+  request_names: Set<Text> = Set(),
+}
+
+table usage(word: Str) -> Str? {
+  "server"    => "server NAME..."
+  "counter"   => "counter NAME..."
+  "set"       => "set SERVER/KEY VALUE"
+  "request"   => "request NAME from COUNTER at MS"
+  "compare"   => "compare SERVER/KEY VALUE"
+  "read"      => "read SERVER/KEY"
+  "write"     => "write SERVER/KEY VALUE"
+  "crash"     => "crash NODE at MS"
+  "restart"   => "restart NODE at MS"
+  "drop"      => "drop NODE to NODE from MS until MS"
+  "delay"     => "delay NODE to NODE by MS from MS until MS"
+  "latency"   => "latency MS to MS"
+  "loss"      => "loss PERCENT"
+  "duplicate" => "duplicate PERCENT"
+  "attempts"  => "attempts COUNT"
+  "stop"      => "stop at MS"
+  else        => none
+}
+
+fn Parser.read_line(edit self, line: Str) {
+  var words = line.words().list()
+  if words.find_where(word => word.starts_with("#")) is some(comment) { words.truncate(comment) }
+  first = words.first() else return
+  for word in words {
+    for c in word.chars {
+      if c.is_unsafe_to_print() { fail @invalid("a control character") }
+    }
+  }
+
+  if first is not "compare" | "read" | "write" { @finish_request() }
+  match words[..] {
+    ["server", _, ..] => for name in words[1..] { @add_server(name) }
+    ["counter", _, ..] => for name in words[1..] { @add_counter(name) }
+    ["set", cell, value] => @set(cell, value)
+    ["request", name, "from", counter, "at", at] => @start_request(name, counter, at)
+    ["compare", cell, value] => @add_item(cell, :compare(value_of(value)))
+    ["read", cell] => @add_item(cell, :fetch)
+    ["write", cell, value] => @add_item(cell, :write(value_of(value)))
+    ["crash", node, "at", at] => @add_event(at, :crash(@node(node)))
+    ["restart", node, "at", at] => @add_event(at, :restart(@node(node)))
+    ["drop", sender, "to", receiver, "from", from, "until", until] =>
+      @add_fault(sender, receiver, from, until, :drop)
+    ["delay", sender, "to", receiver, "by", extra, "from", from, "until", until] =>
+      @add_fault(sender, receiver, from, until, :delay(@millis(extra)))
+    ["latency", least, "to", most] => @scenario.network.latency = @latency(least, most)
+    ["loss", percent] => @scenario.network.loss = @percent(percent)
+    ["duplicate", percent] => @scenario.network.duplication = @percent(percent)
+    ["attempts", count] => @scenario.attempt_limit = @attempt_limit(count)
+    ["stop", "at", at] => @scenario.stop_at = @millis(at)
+    else => {
+      form = usage(first) else fail @invalid("no line begins with '{first}'")
+      fail @invalid("expected '{form}'")
+    }
+  }
+}
+
+fn Parser.invalid(self, problem: Str) -> Invalid { Invalid { line_number: @line_number, problem } }
+
+fn Parser.add_server(edit self, name: Str) {
+  @check_new_name(name)
+  @scenario.stock[name] = Map()
+}
+
+fn Parser.add_counter(edit self, name: Str) {
+  @check_new_name(name)
+  @scenario.counters.add(name)
+}
+
+fn Parser.check_new_name(self, name: Str) {
+  if name.has('/') { fail @invalid("a node's name can't have a slash") }
+  if @find_node(name) is not none { fail @invalid("there's already a node named '{name}'") }
+}
+
+fn Parser.set(edit self, cell: Str, value: Str) {
+  (server, key) = @cell(cell)
+  text = value_of(value) else fail @invalid("a cell that isn't set is missing already")
+  if @scenario.stock[server].put(key, text) is not none { fail @invalid("'{cell}' is set twice") }
+}
+
+fn Parser.start_request(edit self, name: Str, counter: Str, at: Str) {
+  if not @scenario.counters.has(counter) { fail @invalid("there's no counter named '{counter}'") }
+  if @request_names.has(name) { fail @invalid("there's already a request named '{name}'") }
+  @request_names.add(name)
+  @request = Unfinished { line_number: @line_number, name, counter, at: @millis(at) }
+}
+
+type Item = compare(Value) | fetch | write(Value)
+
+fn Parser.add_item(edit self, cell: Str, item: Item) {
+  (server, key) = @cell(cell)
+  edit request = @request else fail @invalid("this line has to follow a request")
+  edit part = request.parts.get_or_insert(server, Part {})
+  is_new = match item {
+    :compare(value) => part.compares.put(key, value) is none
+    :fetch => part.reads.add(key)
+    :write(value) => part.writes.put(key, value) is none
+  }
+
+  if not is_new {
+    fail @invalid("the request already has such a line for '{cell}'")
+  }
+}
+
+fn Parser.finish_request(edit self) {
+  Unfinished { line_number, name, counter, at, parts } = @request.take() else return
+  if parts.is_empty() {
+    fail Invalid { line_number, problem: "the request has nothing to compare, read or write" }
+  }
+
+  @scenario.events.push(Event { at, action: :submit(counter, Request { name, parts }) })
+}
+
+fn Parser.add_event(edit self, at: Str, action: Action) {
+  @scenario.events.push(Event { at: @millis(at), action })
+}
+
+fn Parser.add_fault(edit self, sender: Str, receiver: Str, from: Str, until: Str, harm: Harm) {
+  link = (@node(sender), @node(receiver))
+  fault = LinkFault { from: @millis(from), until: @millis(until), harm }
+  if fault.until <= fault.from { fail @invalid("the fault has to end after it begins") }
+  @scenario.network.faults.get_or_insert(link, []).push(fault)
+}
+
+fn value_of(word: Str) -> Value {
+  if word == "-" { none } else { word }
+}
+
+// Returns the server and the key.
+fn Parser.cell(self, word: Str) -> (Text, Text) {
+  (server, rest) = word.cut('/')
+  key = rest else ""
+  if key.is_empty() { fail @invalid("expected SERVER/KEY, and not '{word}'") }
+  if not @scenario.stock.has(server) { fail @invalid("there's no server named '{server}'") }
+  (server, key)
+}
+
+fn Parser.find_node(self, name: Str) -> Node? {
+  if name == "recovery" { return :recovery }
+  if @scenario.stock.has(name) { return :server(name) }
+  if @scenario.counters.has(name) { :counter(name) } else { none }
+}
+
+fn Parser.node(self, name: Str) -> Node {
+  @find_node(name) else fail @invalid("there's no node named '{name}'")
+}
+
+fn Parser.millis(self, word: Str) -> Millis {
+  if word.to_int() is some(number) and Millis.of(number) is some(millis) { return millis }
+  fail @invalid("expected milliseconds from 0 to 4294967295, and not '{word}'")
+}
+
+fn Parser.percent(self, word: Str) -> Percent {
+  if word.to_int() is some(number) and Percent.of(number) is some(percent) { return percent }
+  fail @invalid("expected a percentage from 0 to 100, and not '{word}'")
+}
+
+fn Parser.attempt_limit(self, word: Str) -> AttemptLimit {
+  if word.to_int() is some(number) and AttemptLimit.of(number) is some(limit) { return limit }
+  fail @invalid("expected a count of 1 or more, and not '{word}'")
+}
+
+fn Parser.latency(self, least_word: Str, most_word: Str) -> Latency {
+  least = @millis(least_word)
+  most = @millis(most_word)
+  if least > most { fail @invalid("the lower latency has to come first") }
+  Latency { least, most }
+}

@@ -1,0 +1,93 @@
+const nodes = "server boards queue\ncounter north\n"
+
+const everything = """
+  # A comment.
+  server boards queue
+  counter north
+  set boards/oak free  # Another.
+
+  request a from north at 7
+    compare boards/oak free
+    read queue/1
+    write boards/oak -
+  crash north at 8
+  restart recovery at 9
+  delay north to queue by 400 from 1 until 2
+  drop north to queue from 3 until 4
+  latency 1 to 9
+  loss 10
+  duplicate 20
+  attempts 3
+  stop at 99
+  """
+
+test "every kind of line" {
+  var board = Part {}, slot = Part {}
+  board.compares["oak"] = "free"
+  board.writes["oak"] = none
+  slot.reads.add("1")
+  parts = Map.of_pairs<Text, Part>([("boards", board), ("queue", slot)])
+
+  scenario = parse(everything)
+  expect scenario.stock["boards"]["oak"] == "free" and scenario.stock["queue"].is_empty()
+  expect scenario.events == [
+    Event { at: 7, action: :submit("north", Request { name: "a", parts }) },
+    Event { at: 8, action: :crash(:counter("north")) },
+    Event { at: 9, action: :restart(:recovery) },
+  ]
+  expect scenario.network.faults[(:counter("north"), :server("queue"))] == [
+    LinkFault { from: 1, until: 2, harm: :delay(400) },
+    LinkFault { from: 3, until: 4, harm: :drop },
+  ]
+  expect scenario.network.latency == Latency { least: 1, most: 9 }
+  expect scenario.network.loss == 10 and scenario.network.duplication == 20
+  expect scenario.attempt_limit == 3 and scenario.stop_at == 99
+}
+
+// The lines come after two that declare the nodes.
+fn problem_in(lines: Str) -> Text {
+  _ = parse(nodes + lines) catch e { return "{e.line_number}: {e.problem}" }
+  "none"
+}
+
+const opening = "request a from north at 0\nwrite boards/oak x\n"
+
+expect problem_in("saw boards") == "3: no line begins with 'saw'"
+expect problem_in("crash north") == "3: expected 'crash NODE at MS'"
+expect problem_in("crash west at 1") == "3: there's no node named 'west'"
+expect problem_in("counter boards") == "3: there's already a node named 'boards'"
+expect problem_in("server recovery") == "3: there's already a node named 'recovery'"
+expect problem_in("server a/b") == "3: a node's name can't have a slash"
+expect problem_in("set boards/oak \u{1b}[2J") == "3: a control character"
+expect problem_in("set oak free") == "3: expected SERVER/KEY, and not 'oak'"
+expect problem_in("set north/oak free") == "3: there's no server named 'north'"
+expect problem_in("set boards/oak -") == "3: a cell that isn't set is missing already"
+expect problem_in("set boards/oak a\nset boards/oak b") == "4: 'boards/oak' is set twice"
+expect problem_in("request a from queue at 0") == "3: there's no counter named 'queue'"
+
+expect problem_in("request a from north at 0\n\nloss 1")
+  == "3: the request has nothing to compare, read or write"
+
+expect problem_in(opening + opening) == "5: there's already a request named 'a'"
+
+expect problem_in(opening + "write boards/oak -")
+  == "5: the request already has such a line for 'boards/oak'"
+
+expect problem_in(opening + "loss 1\nread boards/oak") == "6: this line has to follow a request"
+expect problem_in("stop at -1") == "3: expected milliseconds from 0 to 4294967295, and not '-1'"
+expect problem_in("stop at 4294967296").starts_with("3: expected milliseconds")
+expect problem_in("loss 101") == "3: expected a percentage from 0 to 100, and not '101'"
+expect problem_in("attempts 0") == "3: expected a count of 1 or more, and not '0'"
+expect problem_in("latency 9 to 1") == "3: the lower latency has to come first"
+expect problem_in("drop north to queue from 5 until 5") == "3: the fault has to end after it begins"
+
+test "damaged text is read or refused, and never panics" (position: u16, new_byte: u8?) {
+  var input = copy everything.bytes
+  index = Int(position) % input.size
+  if new_byte is some(byte) { input[index] = byte } else { input.truncate(index) }
+  text = input.utf8_lossy()
+  _ = parse(text) catch e {
+    expect 1 <= e.line_number <= text.lines().size
+    return
+  }
+}
