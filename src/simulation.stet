@@ -1,0 +1,189 @@
+// Plays a scenario on a simulated clock and network. One scenario and one seed give one history.
+import random
+import ./cluster { Announcement, Cluster, Job, Packet }
+import ./protocol { Node, Request, Timer }
+import ./scenario { Action, Network, Scenario }
+
+const disk_ms = 2
+
+// Both are counted in resend timeouts.
+const outcome_patience = 4
+const run_patience = 2000
+
+pub type Happening =
+  | submitted(counter: Text, Request)
+  | turned_away(counter: Text, Request)  // The counter is down.
+  | crashed(Node)
+  | restarted(Node)
+  | announced(Announcement)
+  | delivered(Packet)
+  | lost(Packet)
+  | unheard(Packet)  // The receiver is down.
+
+pub data Ending {
+  cluster: Cluster,
+  // The time limit, if it came while there was still something to do.
+  stopped_at: Int?,
+}
+
+// Tells `observe` of each happening and its time, in order.
+pub fn run<E>(scenario: Scenario, seed: u64, observe: fn(Int, Happening) fails E) -> Ending {
+  var world = World {
+    cluster: Cluster.new(scenario.stock, scenario.counters, scenario.attempt_limit),
+    network: scenario.network,
+    rng: random.new(seed),
+  }
+
+  for event in scenario.events { world.schedule(event.at, :scripted(event.action)) }
+
+  limit = scenario.stop_at else default_limit(scenario)
+  while world.agenda.pop(is_earlier) is some(entry) {
+    if entry.at > limit { return Ending { cluster: world.cluster, stopped_at: limit } }
+    world.now = entry.at
+    world.perform(entry.step)
+    for happening in world.happenings { observe(entry.at, happening) }
+    world.happenings.clear()
+  }
+
+  Ending { cluster: world.cluster, stopped_at: none }
+}
+
+// This is longer than any exchange that meets no fault.
+fn resend_ms(network: Network) -> Int { 4 * network.latency.most + 5 * disk_ms }
+
+// A node that never comes back is asked forever, so a run ends long after its last scripted fault.
+fn default_limit(scenario: Scenario) -> Int {
+  var quiet_from = scenario.events.map(event => Int(event.at)).max() else 0
+  for _, faults in scenario.network.faults {
+    delays = faults.sum(fault => if fault.harm is :delay(extra) { Int(extra) } else { 0 })
+    for fault in faults { quiet_from = max(quiet_from, fault.until + delays) }
+  }
+
+  quiet_from + run_patience * resend_ms(scenario.network)
+}
+
+type Step =
+  | scripted(Action)
+  | arrive(packet: Int, is_last_copy: Bool)
+  | fire(Node, life: Int, Timer)
+
+data Entry { at: Int, order: Int, step: Step }
+
+fn is_earlier(a: Entry, b: Entry) -> Bool { (a.at, a.order) < (b.at, b.order) }
+
+type World {
+  cluster: Cluster,
+  network: Network,
+  rng: random.Rng,
+  now: Int = 0,
+  agenda: Heap<Entry> = Heap(),
+  scheduled_count: Int = 0,
+  down: Set<Node> = Set(),
+  crash_counts: Map<Node, Int> = Map(),  // A timer dies with the life that it was set in.
+  happenings: List<Happening> = [],
+}
+
+fn World.schedule(edit self, at: Int, take step: Step) {
+  @agenda.push(Entry { at, order: @scheduled_count, step }, is_earlier)
+  @scheduled_count += 1
+}
+
+fn World.life(self, node: Node) -> Int { @crash_counts.get(node) else 0 }
+
+fn World.perform(edit self, step: Step) {
+  match step {
+    :scripted(:submit(counter, request)) => @submit(counter, request)
+    :scripted(:crash(node)) => @crash(node)
+    :scripted(:restart(node)) => @restart(node)
+    :arrive(packet, is_last_copy) => @arrive(packet, is_last_copy)
+    :fire(node, life, timer) => if life == @life(node) { @begin(@cluster.wake(node, timer)) }
+  }
+}
+
+fn World.submit(edit self, counter: Text, request: Request) {
+  if @down.has(:counter(counter)) {
+    @happenings.push(:turned_away(counter, request))
+  } else {
+    @happenings.push(:submitted(counter, request))
+    @begin(@cluster.submit(counter, request))
+  }
+}
+
+fn World.crash(edit self, node: Node) {
+  if not @down.add(node) { return }
+  @crash_counts.increment(node)
+  _ = @cluster.restart(node)  // Its memory goes now, but its timers wait for the real restart.
+  @happenings.push(:crashed(node))
+}
+
+fn World.restart(edit self, node: Node) {
+  @crash(node)
+  @down.swap_remove(node)
+  @happenings.push(:restarted(node))
+  @begin(@cluster.restart(node))
+}
+
+fn World.arrive(edit self, id: Int, is_last_copy: Bool) {
+  packet = copy @cluster.traffic.packets[id]
+  if @down.has(packet.to) {
+    @happenings.push(:unheard(packet))
+  } else {
+    @happenings.push(:delivered(packet))
+    @begin(@cluster.deliver(id))
+  }
+
+  if is_last_copy { @cluster.discard(id) }
+}
+
+fn World.begin(edit self, jobs: List<Job>) {
+  for job in jobs {
+    match job {
+      :carry(packet) => @carry(packet)
+      :start(node, timer) => @schedule(@now + @duration(timer), :fire(node, @life(node), timer))
+      :show(index) => @happenings.push(:announced(@cluster.traffic.announcements[index]))
+    }
+  }
+}
+
+fn World.duration(edit self, timer: Timer) -> Int {
+  resend = resend_ms(@network)
+  match timer.wait {
+    :disk => disk_ms
+    :votes => resend
+    :outcome => outcome_patience * resend
+    // It's random and it grows, so that two counters don't keep colliding.
+    :turn => @rng.between(1, timer.attempt.number * resend)
+  }
+}
+
+fn World.carry(edit self, id: Int) {
+  packet = @cluster.traffic.packets[id]
+  extra = link_delay(@network, packet, @now)
+  if extra is some(delay) and @rng.below(100) >= @network.loss {
+    var arrival = @now + delay + @latency()
+    if @rng.below(100) < @network.duplication {
+      @schedule(arrival, :arrive(id, false))
+      arrival += @latency()
+    }
+
+    @schedule(arrival, :arrive(id, true))
+  } else {
+    @happenings.push(:lost(packet))
+    @cluster.discard(id)
+  }
+}
+
+fn World.latency(edit self) -> Int { @rng.between(@network.latency.least, @network.latency.most) }
+
+// Adds up the delays on the packet's link, or returns none if the link drops it.
+fn link_delay(network: Network, packet: Packet, now: Int) -> Int? {
+  faults = network.faults.get((packet.from, packet.to)) else return 0
+  var total = 0
+  for fault in faults {
+    if not (fault.from <= now < fault.until) { continue }
+    :delay(extra) = fault.harm else return none
+    total += extra
+  }
+
+  total
+}
