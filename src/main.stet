@@ -3,6 +3,7 @@ import io
 import system
 import ./scenario { Invalid, Scenario }
 import ./simulation
+import ./summary
 import ./timeline
 
 // Simulates a lumberyard whose counters update several servers together.
@@ -19,6 +20,7 @@ data Run {
 Options is cli.Cli { command as "COMMAND" }
 Run is cli.Cli
 
+const unsettled: u8 = 1
 const bad_input: u8 = 2
 const output_lost: u8 = 3
 
@@ -37,15 +39,20 @@ fn run_file(file: cli.FileOrDash, options: Run) -> u8 {
     }
   }
 
+  var is_settled = false
   io.with_stdout(add => {
-    _ = simulation.run(plan, options.seed, (at, happening) => {
+    ending = simulation.run(plan, options.seed, (at, happening) => {
       add(timeline.describe(at, happening, options.trace))
     })
+
+    totals = summary.summarize(plan, ending)
+    add(totals.text)
+    is_settled = totals.is_settled
   }) catch e {
     return report_error(output_lost, "the output is incomplete: {e}")
   }
 
-  0
+  if is_settled { 0 } else { unsettled }
 }
 
 fn load(file: cli.FileOrDash) -> Scenario {

@@ -26,6 +26,13 @@ test "the trace shows the delayed request getting the forced no" with scenarios 
   })
 }
 
+test "a run that leaves a request undecided exits with 1" with scenarios {
+  with_tool(() => {
+    result = run_command("run -", input: "{dead_counter}crash recovery at 0")
+    expect result.exit_code == 1 and result.stdout.contains("table  undecided")
+  })
+}
+
 test "bad input exits with 2, and prints nothing else" with scenarios {
   with_tool(() => {
     expect run_command("run x")

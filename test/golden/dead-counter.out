@@ -15,3 +15,15 @@
               boards: no, elm-9 is sold (expected free)
               offcuts: yes
               queue: yes
+
+Requests
+  table  committed
+  shelf  aborted    queue: no, forced
+  bench  aborted    boards: no, elm-9 is sold (expected free)
+
+Cells
+  boards/ash-4    free
+  boards/elm-9    sold
+  boards/oak-17   table
+  offcuts/oak-17  600mm
+  queue/1         oak-17

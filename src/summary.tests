@@ -1,0 +1,61 @@
+import ./scenario
+import ./simulation
+
+const order = """
+  server boards queue
+  counter north
+  set boards/oak free
+  request a from north at 10
+    compare boards/oak free
+    write boards/oak ann
+    write queue/1 oak
+  """
+
+fn summary_after(faults: Str) -> Summary {
+  plan = scenario.parse("{order}\n{faults}")
+  summarize(plan, simulation.run(plan, 1, (_, _) => {}))
+}
+
+fn fate_after(faults: Str) -> Text {
+  lines = summary_after(faults).text.lines().map(line => Text(line.trim()))
+  lines.first_where(line => line.starts_with("a  ")) else "missing"
+}
+
+expect fate_after("") == "a  committed"
+expect fate_after("crash north at 0") == "a  not done  it reached no server's disk"
+expect fate_after("loss 100\ncrash north at 11") == "a  not done  it reached no server's disk"
+expect fate_after("loss 100") == "a  undecided  boards: no vote yet; queue: no vote yet"
+expect fate_after("crash north at 11\nstop at 12").starts_with("a  undecided")
+expect fate_after("crash north at 11\nstop at 16").starts_with("a  undecided")
+
+expect fate_after("crash north at 11\ncrash recovery at 0")
+  == "a  undecided  boards: yes; queue: yes"
+
+expect fate_after("crash north at 11\nrestart queue at 16") == "a  aborted  queue: no, forced"
+
+// The first attempt is forced to abort.
+const held_up = "delay north to queue by 400 from 0 until 150\n"
+
+expect fate_after(held_up) == "a  committed"
+expect fate_after(held_up + "attempts 1") == "a  aborted  queue: no, forced"
+expect fate_after(held_up + "stop at 170").starts_with("a  undecided")
+
+expect summary_after("loss 100").text.starts_with("\nStopped at 60010 ms.\n")
+
+test "a server that's down when its request commits is shown as waiting" {
+  summary = summary_after("crash queue at 18")
+  expect not summary.is_settled
+  expect summary.text == """
+
+    Requests
+      a  committed
+
+    Servers still waiting for an outcome
+      queue  a
+
+    Cells
+      boards/oak  ann
+
+    """
+  expect summary_after("crash queue at 18\nrestart queue at 900").is_settled
+}
