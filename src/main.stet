@@ -1,6 +1,7 @@
 import cli
 import io
 import system
+import ./generate
 import ./scenario { Invalid, Scenario }
 import ./simulation
 import ./summary
@@ -11,14 +12,21 @@ data Options { command: Command }
 
 type Command =
   | run(file: cli.FileOrDash, Run)  // play a scenario, from standard input if FILE is -
+  | generate(Generate)              // print a made-up scenario with many faults
 
 data Run {
   seed: u64 = 1,  // decides the network's delays and losses
   trace: Bool,    // show every message
 }
 
+data Generate {
+  seed: u64 = 1,                         // decides the requests and the faults
+  requests: generate.RequestCount = 20,  // how many requests to make up
+}
+
 Options is cli.Cli { command as "COMMAND" }
 Run is cli.Cli
+Generate is cli.Cli
 
 const unsettled: u8 = 1
 const bad_input: u8 = 2
@@ -28,6 +36,7 @@ fn main() -> u8 {
   options = cli.read<Options>("lumberyard") catch e { return cli.report(e) }
   match options.command {
     :run(file, run) => run_file(file, run)
+    :generate(day) => print_day(day)
   }
 }
 
@@ -49,10 +58,18 @@ fn run_file(file: cli.FileOrDash, options: Run) -> u8 {
     add(totals.text)
     is_settled = totals.is_settled
   }) catch e {
-    return report_error(output_lost, "the output is incomplete: {e}")
+    return report_lost_output(e)
   }
 
   if is_settled { 0 } else { unsettled }
+}
+
+fn print_day(options: Generate) -> u8 {
+  io.with_stdout(add => generate.day(options.seed, options.requests, text => add(text))) catch e {
+    return report_lost_output(e)
+  }
+
+  0
 }
 
 fn load(file: cli.FileOrDash) -> Scenario {
@@ -64,6 +81,10 @@ fn load(file: cli.FileOrDash) -> Scenario {
   })
 
   scenario.parse(text)
+}
+
+fn report_lost_output(e: io.Error) -> u8 {
+  report_error(output_lost, "the output is incomplete: {e}")
 }
 
 fn report_error(exit_code: u8, message: Str) -> u8 {

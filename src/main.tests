@@ -33,6 +33,17 @@ test "a run that leaves a request undecided exits with 1" with scenarios {
   })
 }
 
+test "a generated day settles, and its seed repeats it" with scenarios {
+  with_tool(() => {
+    day = run_command("generate --seed 7 --requests 8").stdout
+    result = run_command("run - --seed 3", input: day)
+    expect result.exit_code == 0 and result.stdout.contains("order-8")
+    expect run_command("run - --seed 3", input: day) == result
+    expect run_command("run - --seed 4", input: day) != result
+    expect run_command("generate --requests 0").exit_code == 2
+  })
+}
+
 test "bad input exits with 2, and prints nothing else" with scenarios {
   with_tool(() => {
     expect run_command("run x")
