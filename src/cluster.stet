@@ -27,6 +27,13 @@ pub type Cluster {
   // No vote on any disk ever changes.
   claim every method { keeps_votes(old @servers, @servers) }
 
+  // Only a message can change a cell. `deliver` says which.
+  claim every method except [deliver] {
+    every name, server in @servers {
+      identical(server.disk.cells, (old @servers)[name].disk.cells)
+    }
+  }
+
   // Every outcome that a server has acted on, or that anyone has been told, is the one that the
   // disks give.
   claim every _, server in @servers {
@@ -132,6 +139,13 @@ pub fn Cluster.wake(edit self, node: Node, timer: Timer) -> List<Job> {
     :server(name) => @servers[name].wake(timer)
     :counter(name) => @counters[name].wake(timer)
     :recovery => @recovery.wake(timer)
+  }
+
+  // As in `deliver`, what was true still is, and so is all that's new.
+  prove keeps_votes(old @servers, @servers)
+  prove every _, sent in @traffic.packets { is_true_message(@servers, sent.from, sent.message) }
+  prove every effect in effects {
+    if effect is :send(_, message) { is_true_message(@servers, node, message) }
   }
 
   @traffic.post(node, effects)

@@ -86,11 +86,20 @@ pub fn Server.receive(edit self, from: Node, message: Message) -> List<Effect> {
     identical(@disk.cells, old @disk.cells)
   }
 
-  // The only outcome that it records is the one that it's told.
+  // It records the outcome that it's told, and no other.
+  claim if message is :decide(attempt, outcome) and (old @disk).undecided.has(attempt) {
+    @disk.outcomes.get(attempt) == outcome
+  }
+
   claim every attempt, outcome in @disk.outcomes {
     (old @disk).outcomes.get(attempt) == outcome
       or (message is :decide(told, decided) and told == attempt and decided == outcome)
   }
+
+  // No message alters a vote or its part, and a vote reaches the disk only by way of a draft.
+  claim identical(@disk.votes, old @disk.votes)
+  claim every attempt, part in @disk.undecided { identical(part, (old @disk).undecided[attempt]) }
+  claim every attempt, draft in old @drafts { identical(@drafts[attempt], draft) }
 
   // A new vote is a yes only for a part whose comparisons all hold, and it locks just that part.
   claim every attempt, draft in @drafts {
@@ -118,6 +127,8 @@ pub fn Server.wake(edit self, timer: Timer) -> List<Effect> {
   claim identical(@disk.cells, old @disk.cells) and identical(@disk.outcomes, old @disk.outcomes)
 
   // What reaches the disk is a draft, unchanged.
+  claim every attempt, draft in @drafts { identical(draft, (old @drafts)[attempt]) }
+  claim every attempt, part in old @disk.undecided { identical(@disk.undecided[attempt], part) }
   claim every attempt, vote in @disk.votes {
     if not (old @disk).votes.has(attempt) {
       (old @drafts).get(attempt) is some(draft)
@@ -135,7 +146,7 @@ pub fn Server.wake(edit self, timer: Timer) -> List<Effect> {
 
 // Comes back from a crash with only what's on disk.
 pub fn Server.restart(edit self) -> List<Effect> {
-  claim identical(@disk, old @disk)
+  claim identical(@disk, old @disk) and @drafts.is_empty()
   claim every effect in result { effect is :start(_) }
 
   @drafts.clear()
