@@ -19,3 +19,21 @@
 4. No board is claimed twice: what a request compared or read stays as it was until it's decided.
 5. No request is carried out twice, however often it's sent or tried.
 6. A dead counter leaves no board locked, once the servers and the recovery node can talk.
+
+## Other rules
+- A vote takes 2 ms to reach the disk, and a crash in that time loses it.
+- A counter or the recovery node asks a silent server again after a timeout of four times the
+  highest latency, plus 10 ms. A server asks for recovery every four timeouts after its vote.
+- Without `stop at`, a run ends when there's nothing left to do, or else 2,000 timeouts after the
+  last scripted event or link fault. A request that's due after the stop is "not done".
+- Requests may share a cell that they only compare or read. A lock is checked before a comparison,
+  so a locked cell is reported as locked, whatever it holds.
+- A request with a failed comparison isn't tried again. Before any other retry, the counter waits
+  a random time of up to one timeout for each attempt, counting the new one.
+- A counter works on any number of requests at once. It forgets them in a crash, and a request
+  that's due while it's down is never sent.
+- An outcome may be printed more than once: by the counter, and by each life of the recovery node.
+- Restarting a node that's up crashes it first. Scripted events at the same time happen in the
+  file's order, and before any message or timer of that time. Overlapping delays on a link add up.
+- Each request needs its own name and at least one line, and may compare, read and write each cell
+  only once. If a setting such as `loss` is given twice, the last one holds for the whole run.
