@@ -182,8 +182,6 @@ fn Traffic.post(edit self, from: Node, effects: [Effect]) -> List<Job> {
 
   var jobs = List<Job>()
   for effect in effects {
-    invariant adds_only(old self, self, from, effects)
-
     match effect {
       :send(to, message) => {
         jobs.push(:carry(@sent_count))

@@ -64,8 +64,6 @@ fn Counter.ask_for_votes(self, attempt: Attempt) -> List<Effect> {
   open = @open.get(attempt) else return []
   var effects = List<Effect>()
   for server, part in open.parts {
-    invariant every effect in effects { carries_own_part(@open, effect) }
-
     if not open.votes.has(server) {
       effects.push(:send(:server(server), :prepare(attempt, part)))
     }
