@@ -60,7 +60,7 @@ src/server.stet and src/counter.stet.
   involved server has a yes on disk. Every vote that's sent or reported is on its server's disk.
 - No vote on disk ever changes, so a forced no never becomes a yes.
 - A server votes yes only if all of its part's comparisons hold, and a cell changes only when an
-  attempt commits. So one failed comparison changes nothing anywhere.
+  attempt commits. So one failed comparison changes no cell on any server.
 - A commit makes all of a server's writes, once. From the yes until then, its comparisons stay
   true, and no other undecided attempt there writes a cell that it uses.
 - A counter starts another attempt only after the last one aborted.
