@@ -1,33 +1,65 @@
 // Checks whole runs against the spec's words. The model is one plain table of cells, which takes
-// the committed requests one at a time, and it calls none of the nodes' rules.
+// the committed requests one at a time, and it calls none of the nodes' rules. Beside it, a model
+// of each server says what every vote has to be, down to the values in it.
 import random
-import ./cluster { Cluster }
+import ./cluster { Cluster, Packet }
 import ./generate
 import ./protocol { Attempt, Report, Request, Vote }
 import ./scenario { Scenario }
-import ./simulation
+import ./server_model { ServerModel }
+import ./simulation { Happening }
 import ./summary
 
 type Model {
   cells: Map<(Text, Text), Text> = Map(),
-  past: Set<(Text, Text, Text?)> = Set(),  // Every value that a cell has been given.
+  servers: Map<Text, ServerModel> = Map(),
   requests: Map<Text, Request> = Map(),
   reports: Map<Attempt, Report> = Map(),
   committed: Set<Text> = Set(),
   told_votes: Map<(Text, Attempt), Vote> = Map(),
 }
 
+fn Model.new(plan: Scenario) -> Model {
+  var model = Model {}
+  for server, cells in plan.stock {
+    model.servers[server] = ServerModel { cells }
+    for key, value in cells { model.cells[(server, key)] = value }
+  }
+
+  model
+}
+
+fn Model.observe(edit self, now: Int, happening: Happening) {
+  match happening {
+    :submitted(_, request) => @requests[request.name] = request
+    :announced(said) => @hear(now, said.report)
+    :crashed(:server(name)) => @servers[name].crash(now)
+    :delivered(packet) => {
+      @check_packet(now, packet)
+      if packet.to is :server(name) { @servers[name].receive(now, packet.message) }
+    }
+    :lost(packet) | :unheard(packet) => @check_packet(now, packet)
+    :crashed(_) | :restarted(_) | :turned_away(_, _) => {}
+  }
+}
+
+fn Model.check_packet(edit self, now: Int, packet: Packet) {
+  if packet.to is :server(name) and packet.message is :prepare(attempt, part) {
+    expect part == @requests[attempt.request].parts[name]
+  }
+
+  if packet.from is :server(name) and packet.message is :vote(attempt, vote) {
+    @servers[name].check_vote(now, attempt, vote)
+    expect @told_votes.get_or_insert((name, attempt), vote) == vote
+  }
+}
+
 fn Model.write(edit self, server: Text, key: Text, value: Text?) {
-  @past.add((server, key, @cells.get((server, key))))
   if value is some(text) { @cells[(server, key)] = text } else { @cells.swap_remove((server, key)) }
 }
 
-fn Model.has_held(self, server: Text, key: Text, value: Text?) -> Bool {
-  @cells.get((server, key)) == value or @past.has((server, key, value))
-}
-
 // No lock is released before the first report, so the reports give an order for the commits.
-fn Model.hear(edit self, report: Report) {
+fn Model.hear(edit self, now: Int, report: Report) {
   if @reports.put(report.attempt, report) is some(earlier) {
     expect report == earlier
     return
@@ -37,14 +69,7 @@ fn Model.hear(edit self, report: Report) {
   expect Set.of(report.votes.keys()) == Set.of(request.parts.keys())
   expect (report.outcome == :committed) == report.votes.all((_, vote) => vote is :yes(_))
   if report.outcome == :committed { @commit(request, report) }
-  for server, vote in report.votes {
-    :mismatched(mismatches) = vote else continue
-    expect not mismatches.is_empty()
-    for mismatch in mismatches {
-      expect mismatch.expected == request.parts[server].compares[mismatch.key]
-      expect mismatch.found != mismatch.expected and @has_held(server, mismatch.key, mismatch.found)
-    }
-  }
+  for server, vote in report.votes { @servers[server].check_vote(now, report.attempt, vote) }
 }
 
 fn Model.commit(edit self, request: Request, report: Report) {
@@ -63,6 +88,7 @@ fn Model.compare_with_disks(self, cluster: Cluster) {
   for name, server in cluster.servers {
     for key, value in server.disk.cells { cells[(name, key)] = value }
     expect server.disk.undecided.is_empty()
+    @servers[name].check_disk(Int.max_value(), server.disk)
     for attempt, vote in server.disk.votes {
       expect @reports[attempt].votes[name] == vote
       expect @reports[attempt].outcome == server.disk.outcomes[attempt]
@@ -78,24 +104,8 @@ fn Model.compare_with_disks(self, cluster: Cluster) {
 // Plays a scenario whose faults all pass, and checks every rule.
 fn audit(text: Str, seed: u64) -> Model {
   plan = scenario.parse(text)
-  var model = Model {}
-  for server, cells in plan.stock {
-    for key, value in cells { model.cells[(server, key)] = value }
-  }
-
-  ending = simulation.run(plan, seed, (_, happening) => {
-    match happening {
-      :submitted(_, request) => model.requests[request.name] = request
-      :announced(said) => model.hear(said.report)
-      :delivered(packet) | :lost(packet) | :unheard(packet) => {
-        if packet.from is :server(name) and packet.message is :vote(attempt, vote) {
-          expect model.told_votes.get_or_insert((name, attempt), vote) == vote
-        }
-      }
-      else => {}
-    }
-  })
-
+  var model = Model.new(plan)
+  ending = simulation.run(plan, seed, (now, happening) => model.observe(now, happening))
   expect ending.stopped_at is none
   model.compare_with_disks(ending.cluster)
   for name, fate in summary.fates(plan, ending.cluster) {
