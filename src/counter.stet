@@ -37,8 +37,9 @@ pub fn Counter.receive(edit self, from: Node, message: Message) -> List<Effect> 
   outcome = tally.outcome(attempt, open.votes) else return []
 
   Open { parts, votes } = @open.swap_remove(attempt) else panic("the attempt was just found")
-  var effects = tally.announce(Report { attempt, outcome, votes })
-  if outcome == :aborted and not has_mismatch(votes) and attempt.number < @attempt_limit {
+  report = Report { attempt, outcome, votes }
+  var effects = tally.announce(report)
+  if @would_retry(report) {
     // The old attempt's no is final, so the request needs a new one.
     next = Attempt { ..attempt, number: attempt.number + 1 }
     @open[next] = Open { parts }
@@ -54,6 +55,13 @@ pub fn Counter.restart(edit self) {
   claim @open.is_empty()
 
   @open.clear()
+}
+
+// Says whether this counter, on reaching this outcome, tries the request again.
+pub fn Counter.would_retry(self, report: Report) -> Bool {
+  report.outcome == :aborted
+    and not has_mismatch(report.votes)
+    and report.attempt.number < @attempt_limit
 }
 
 // The first commit message carries the whole part, so that one exchange checks it and votes.

@@ -33,6 +33,14 @@ pub fn fates(scenario: Scenario, cluster: Cluster) -> Map<Text, Fate> {
     if not reported.has(attempt) { by_request[attempt.request] = :undecided(attempt) }
   }
 
+  // Recovery's abort isn't the end of a request whose counter has yet to hear of it, and try again.
+  for _, counter in cluster.counters {
+    for attempt, _ in counter.open {
+      edit fate = by_request[attempt.request]
+      if fate is :decided(report) and counter.would_retry(report) { fate = :undecided(attempt) }
+    }
+  }
+
   by_request
 }
 

@@ -40,6 +40,17 @@ expect fate_after(held_up) == "a  committed"
 expect fate_after(held_up + "attempts 1") == "a  aborted  queue: no, forced"
 expect fate_after(held_up + "stop at 170").starts_with("a  undecided")
 
+// Recovery reports that abort at 154 ms, but the counter doesn't hear of it until 170 ms.
+test "an abort isn't the end while the counter may still try again" {
+  stopped = held_up + "stop at 160\n"
+  expect fate_after(stopped) == "a  undecided  boards: yes; queue: no, forced"
+  expect not summary_after(stopped).is_settled
+
+  no_retry = stopped + each("attempts 1", "crash north at 155")
+  expect fate_after(no_retry) == "a  aborted  queue: no, forced"
+  expect summary_after(no_retry).is_settled
+}
+
 expect summary_after("loss 100").text.starts_with("\nStopped at 60010 ms.\n")
 
 test "a server that's down when its request commits is shown as waiting" {
