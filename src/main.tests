@@ -33,6 +33,24 @@ test "a run that leaves a request undecided exits with 1" with scenarios {
   })
 }
 
+test "a run that's cut short exits with 1 until every server has the outcome" with scenarios {
+  order = "server a b\ncounter c\nrequest r from c at 0\nwrite a/x 1\nwrite b/x 1\n"
+  (ending, exit_code, row) = each(
+    ("stop at 6", 1, "r  undecided  a: no vote yet; b: no vote yet"),
+    ("stop at 11", 1, "r  undecided  a: yes; b: yes"),
+    ("stop at 16", 1, "r  committed"),
+    ("stop at 17", 0, "r  committed"),
+    ("crash b at 6", 1, "r  undecided  a: yes; b: no vote yet"),
+    ("crash b at 8", 1, "r  committed"),
+    ("attempts 1\ndelay c to b by 400 from 0 until 140", 0, "r  aborted  b: no, forced"),
+  )
+
+  with_tool(() => {
+    result = run_command("run -", input: order + ending)
+    expect result.exit_code == exit_code and result.stdout.contains("\n  {row}\n")
+  })
+}
+
 test "a generated day settles, and its seed repeats it" with scenarios {
   with_tool(() => {
     day = run_command("generate --seed 7 --requests 8").stdout

@@ -7,20 +7,30 @@ import ./generate
 import ./protocol { Attempt, Report, Request, Vote }
 import ./scenario { Scenario }
 import ./server_model { ServerModel }
-import ./simulation { Happening }
+import ./simulation { Ending, Happening }
 import ./summary
+import ./timeline { attempt_name, vote_text }
+
+// A request that a live counter is working on.
+data Task { counter: Text, attempt: Attempt }
 
 type Model {
+  attempt_limit: Int,
+  tasks: Map<Text, Task> = Map(),
   cells: Map<(Text, Text), Text> = Map(),
   servers: Map<Text, ServerModel> = Map(),
   requests: Map<Text, Request> = Map(),
   reports: Map<Attempt, Report> = Map(),
   committed: Set<Text> = Set(),
   told_votes: Map<(Text, Attempt), Vote> = Map(),
+  fates: Map<Text, Text> = Map(),  // What's printed for each request at the end.
+  is_settled: Bool = false,
+  was_stopped: Bool = false,
+  busy_times: List<Int> = [],  // When something happened.
 }
 
 fn Model.new(plan: Scenario) -> Model {
-  var model = Model {}
+  var model = Model { attempt_limit: plan.attempt_limit }
   for server, cells in plan.stock {
     model.servers[server] = ServerModel { cells }
     for key, value in cells { model.cells[(server, key)] = value }
@@ -30,22 +40,44 @@ fn Model.new(plan: Scenario) -> Model {
 }
 
 fn Model.observe(edit self, now: Int, happening: Happening) {
+  @busy_times.push(now)
   match happening {
-    :submitted(_, request) => @requests[request.name] = request
-    :announced(said) => @hear(now, said.report)
+    :submitted(counter, request) => {
+      @requests[request.name] = request
+      attempt = Attempt { request: request.name, number: 1, servers: request.parts.keys() }
+      @tasks[request.name] = Task { counter, attempt }
+    }
+    :announced(said) => {
+      @hear(now, said.report)
+      if said.from is :counter(counter) { @end_attempt(counter, said.report) }
+    }
+    :crashed(:counter(name)) => @tasks.retain((_, task) => task.counter != name)
     :crashed(:server(name)) => @servers[name].crash(now)
     :delivered(packet) => {
       @check_packet(now, packet)
       if packet.to is :server(name) { @servers[name].receive(now, packet.message) }
     }
     :lost(packet) | :unheard(packet) => @check_packet(now, packet)
-    :crashed(_) | :restarted(_) | :turned_away(_, _) => {}
+    :crashed(:recovery) | :restarted(_) | :turned_away(_, _) => {}
   }
+}
+
+fn Model.end_attempt(edit self, counter: Text, report: Report) {
+  name = report.attempt.request
+  expect @tasks[name] == Task { counter, attempt: report.attempt }
+  if @is_final(report) { @tasks.swap_remove(name) } else { @tasks[name].attempt.number += 1 }
+}
+
+fn Model.is_final(self, report: Report) -> Bool {
+  report.outcome == :committed
+    or report.attempt.number == @attempt_limit
+    or report.votes.any((_, vote) => vote is :mismatched(_))
 }
 
 fn Model.check_packet(edit self, now: Int, packet: Packet) {
   if packet.to is :server(name) and packet.message is :prepare(attempt, part) {
     expect part == @requests[attempt.request].parts[name]
+    expect 1 <= attempt.number <= @attempt_limit
   }
 
   if packet.from is :server(name) and packet.message is :vote(attempt, vote) {
@@ -83,15 +115,23 @@ fn Model.commit(edit self, request: Request, report: Report) {
   }
 }
 
-fn Model.compare_with_disks(self, cluster: Cluster) {
+// A server may be behind the reports, but only by the commits that it still holds locks for.
+fn Model.compare_with_disks(self, now: Int, cluster: Cluster) {
   var cells = Map<(Text, Text), Text>()
   for name, server in cluster.servers {
+    @servers[name].check_disk(now, server.disk)
     for key, value in server.disk.cells { cells[(name, key)] = value }
-    expect server.disk.undecided.is_empty()
-    @servers[name].check_disk(Int.max_value(), server.disk)
     for attempt, vote in server.disk.votes {
-      expect @reports[attempt].votes[name] == vote
-      expect @reports[attempt].outcome == server.disk.outcomes[attempt]
+      if server.disk.outcomes.get(attempt) is some(outcome) {
+        expect @reports[attempt].outcome == outcome
+      }
+
+      report = @reports.get(attempt) else continue
+      expect report.votes[name] == vote
+      if report.outcome == :aborted or server.disk.outcomes.has(attempt) { continue }
+      for key, value in @requests[attempt.request].parts[name].writes {
+        if value is some(text) { cells[(name, key)] = text } else { cells.swap_remove((name, key)) }
+      }
     }
   }
 
@@ -101,19 +141,97 @@ fn Model.compare_with_disks(self, cluster: Cluster) {
   }
 }
 
-// Plays a scenario whose faults all pass, and checks every rule.
-fn audit(text: Str, seed: u64) -> Model {
+// The words after a request's name in the summary.
+fn Model.fate(self, request: Text, cluster: Cluster) -> Text {
+  var traces = List<Attempt>()
+  for _, task in @tasks { traces.push(task.attempt) }
+  for _, server in @servers { traces.extend(server.ballots.keys()) }
+  for _, packet in cluster.traffic.packets {
+    if packet.message is :prepare(attempt, _) { traces.push(attempt) }
+  }
+
+  attempts = traces.filter(attempt => attempt.request == request)
+  latest = attempts.max_by(it => it.number) else return "not done it reached no server's disk"
+  var votes = List<Text>(), refusals = List<Text>()
+  for name in latest.servers {
+    vote = cluster.servers[name].disk.votes.get(latest)
+    words = "{name}: {vote.map(it => vote_text(it)) else "no vote yet"}"
+    votes.push(words)
+    if vote is not some(:yes(_)) { refusals.push(words) }
+  }
+
+  if not @reports.has(latest) or (@tasks.has(request) and not @is_final(@reports[latest])) {
+    return "undecided {votes.join("; ")}"
+  }
+
+  if refusals.is_empty() { "committed" } else { "aborted {refusals.join("; ")}" }
+}
+
+// Checks every word of the summary, and what decides the exit code.
+fn Model.compare_with_summary(edit self, plan: Scenario, ending: Ending) {
+  for event in plan.events {
+    :submit(_, request) = event.action else continue
+    @fates[request.name] = @fate(request.name, ending.cluster)
+  }
+
+  var waiting = List<Text>(), cells = List<Text>()
+  for name, server in @servers {
+    for attempt, _ in ending.cluster.servers[name].disk.undecided {
+      waiting.push("{name} {attempt_name(attempt)}")
+    }
+
+    for key in server.cells.keys().sorted() { cells.push("{name}/{key} {server.cells[key]}") }
+  }
+
+  var expected = List<Text>()
+  if ending.stopped_at is some(limit) { expected.push("Stopped at {limit} ms.") }
+  expected.extend(titled("Requests", @fates.map((name, fate) => "{name} {fate}")))
+  expected.extend(titled("Servers still waiting for an outcome", waiting))
+  expected.extend(titled("Cells", cells))
+  @is_settled = waiting.is_empty() and not @fates.any((_, fate) => fate.starts_with("undecided"))
+
+  printed = summary.summarize(plan, ending)
+  lines = printed.text.lines().map(line => line.words().list().join(" "))
+  expect lines.filter(line => not line.is_empty()) == expected
+  expect printed.is_settled == @is_settled
+}
+
+fn titled(title: Text, rows: List<Text>) -> List<Text> {
+  if rows.is_empty() { rows } else { [title] + rows }
+}
+
+// Plays any scenario, and checks the rules that hold however it ends.
+fn audit_any(text: Str, seed: u64) -> Model {
   plan = scenario.parse(text)
   var model = Model.new(plan)
   ending = simulation.run(plan, seed, (now, happening) => model.observe(now, happening))
-  expect ending.stopped_at is none
-  model.compare_with_disks(ending.cluster)
-  for name, fate in summary.fates(plan, ending.cluster) {
-    expect fate is not :undecided(_)
-    expect model.committed.has(name) == (fate is :decided(Report { outcome: :committed, .. }))
+  model.compare_with_disks(ending.stopped_at else Int.max_value(), ending.cluster)
+  model.compare_with_summary(plan, ending)
+  model.was_stopped = ending.stopped_at is not none
+  for name, fate in model.fates { expect model.committed.has(name) == (fate == "committed") }
+  model
+}
+
+// Plays a scenario whose faults all pass, so that it has to settle too.
+fn audit(text: Str, seed: u64) -> Model {
+  model = audit_any(text, seed)
+  expect model.is_settled and not model.was_stopped
+  model
+}
+
+// Stops a run early. A fate that it prints as final has to be the one that the whole run gives.
+fn audit_stop(text: Str, seed: u64, whole: Model, stop_at: Int) -> Model {
+  stopped = audit_any("{text}\nstop at {stop_at}", seed)
+  for name, _ in stopped.requests {
+    fate = stopped.fates[name]
+    expect fate.starts_with("undecided") or fate == whole.fates[name]
   }
 
-  model
+  if stopped.is_settled and stopped.requests.size == whole.requests.size {
+    for name, server in stopped.servers { expect server.cells == whole.servers[name].cells }
+  }
+
+  stopped
 }
 
 const nodes: List<Text> = ["a", "b", "c", "north", "south", "recovery"]
@@ -209,5 +327,88 @@ test "a counter and a server may each crash at any moment of a commit" {
       loses_vote = server_at == 6 or server_at == 7
       expect audit(text, 1).committed.has("a") == not loses_vote
     }
+  }
+}
+
+type FewAttempts = Int where 1 <= it <= 3
+
+test "a scramble with few attempts may stop at any moment" (seed: u64, attempts: FewAttempts) {
+  text = scramble(seed) + "attempts {attempts}"
+  whole = audit(text, seed)
+  var rng = random.new(seed)
+  for at in rng.sample(whole.busy_times, min(3, whole.busy_times.size)) {
+    _ = audit_stop(text, seed, whole, at + rng.below(3))
+  }
+}
+
+// The node dies for good at one of the scramble's busy moments.
+fn audit_death(node: Str, seed: u64) -> Model {
+  var rng = random.new(seed), text = "attempts {rng.between(1, 3)}\n"
+  for line in scramble(seed).lines() {
+    if not line.starts_with("restart {node} ") { text.add("{line}\n") }
+  }
+
+  at = rng.choice(audit(scramble(seed), seed).busy_times) else panic("a request is always due")
+  audit_any("{text}crash {node} at {at}\nstop at 10000", seed)
+}
+
+test "a server that stays down holds up only the requests that involve it" (seed: u64) {
+  model = audit_death("b", seed)
+  for name, fate in model.fates {
+    if fate.starts_with("undecided") { expect model.requests[name].parts.has("b") }
+  }
+
+  for _, server in model.servers {
+    for attempt, ballot in server.ballots {
+      expect ballot.outcome is not none or attempt.servers.has("b")
+    }
+  }
+}
+
+test "without the recovery node, a live counter still decides its requests" (seed: u64) {
+  expect audit_death("recovery", seed).tasks.is_empty()
+}
+
+test "the deaths reach every fate, and a server that's only waiting" {
+  var seen = Set<Text>()
+  for seed in 0..20 {
+    for node in ["b", "recovery"] {
+      model = audit_death(node, u64(seed))
+      words = model.fates.values().map(fate => Text(fate.cut(' ').0))
+      seen.extend(words)
+      if not model.is_settled and not words.has("undecided") { seen.add("waiting") }
+    }
+  }
+
+  expect seen == Set.of<Text>(["committed", "aborted", "undecided", "not", "waiting"])
+}
+
+test "one request may stop at every moment, whatever befalls it" {
+  board = each("free", "sold")
+  attempts = each(1, 2)
+  fault = each(
+    "",
+    "crash north at 1",
+    "crash north at 1\nrestart queue at 6",
+    "crash north at 1\ncrash recovery at 135",
+    "crash queue at 8",
+    "delay north to queue by 200 from 0 until 140",
+    "delay north to queue by 200 from 0 until 140\ncrash north at 161",
+  )
+
+  text = """
+    server boards queue
+    counter north
+    set boards/oak {board}
+    request a from north at 0
+    compare boards/oak free
+    write boards/oak a
+    write queue/1 oak
+    attempts {attempts}
+    {fault}
+    """
+  whole = audit_any("{text}\nstop at 400", 1)
+  for at in Set.of(whole.busy_times) {
+    for later in 0..=2 { _ = audit_stop(text, 1, whole, min(at + later, 400)) }
   }
 }
