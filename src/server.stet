@@ -31,6 +31,16 @@ pub type Server { pub readonly disk: Disk, pub readonly drafts: Map<Attempt, Dra
     if locked_by(@disk, @drafts, attempt) is some(part) { comparisons_hold(@disk.cells, part) }
   }
 
+  // So is what it read, and it locks each cell that it read.
+  claim every attempt, part in @disk.undecided {
+    if @disk.votes.get(attempt) is some(:yes(readings)) {
+      are_readings(@disk.cells, part, readings)
+    }
+  }
+  claim every _, draft in @drafts {
+    if draft.vote is :yes(readings) { are_readings(@disk.cells, draft.locked, readings) }
+  }
+
   // No undecided attempt writes a cell that another compares, reads or writes.
   claim every a: Attempt {
     every b: Attempt {
@@ -46,6 +56,45 @@ pub spec fn keeps_votes(before: Disk, after: Disk) -> Bool {
 
 pub spec fn comparisons_hold(cells: Map<Text, Text>, part: Part) -> Bool {
   every key, expected in part.compares { cells.get(key) == expected }
+}
+
+// There's one reading for each cell that the part reads, and it's what that cell holds.
+pub spec fn are_readings(cells: Map<Text, Text>, part: Part, readings: [Reading]) -> Bool {
+  readings.map(reading => reading.key) == part.reads.keys() and every reading in readings {
+    part.reads.has(reading.key) and reading.value == cells.get(reading.key)
+  }
+}
+
+// These are all of the part's failed comparisons and no others, with what each cell holds.
+spec fn are_mismatches(cells: Map<Text, Text>, part: Part, mismatches: [Mismatch]) -> Bool {
+  are_true = every it in mismatches {
+    part.compares.has(it.key)
+      and it.expected == part.compares[it.key]
+      and it.found == cells.get(it.key)
+      and it.found != it.expected
+  }
+
+  are_true and every key, expected in part.compares {
+    cells.get(key) == expected or any it in mismatches { it.key == key }
+  }
+}
+
+// What a vote on this part says about the cells is so.
+pub spec fn is_true_vote(cells: Map<Text, Text>, part: Part, vote: Vote) -> Bool {
+  match vote {
+    :yes(readings) => comparisons_hold(cells, part) and are_readings(cells, part, readings)
+    :mismatched(failed) => not failed.is_empty() and are_mismatches(cells, part, failed)
+    :busy(_) => true
+    :forced => false
+  }
+}
+
+// An undecided attempt has locked a cell that this part needs, or the other way around.
+spec fn is_locked_out(disk: Disk, drafts: Map<Attempt, Draft>, part: Part) -> Bool {
+  any attempt: Attempt {
+    locked_by(disk, drafts, attempt) is some(other)
+      and not (leaves_alone(part, other) and leaves_alone(other, part))
+  }
 }
 
 spec fn locked_by(disk: Disk, drafts: Map<Attempt, Draft>, attempt: Attempt) -> Part? {
@@ -101,13 +150,19 @@ pub fn Server.receive(edit self, from: Node, message: Message) -> List<Effect> {
   claim every attempt, part in @disk.undecided { identical(part, (old @disk).undecided[attempt]) }
   claim every attempt, draft in old @drafts { identical(@drafts[attempt], draft) }
 
-  // A new vote is a yes only for a part whose comparisons all hold, and it locks just that part.
+  // A new vote on a part tells the truth about its cells, and is busy only if one is locked. A yes
+  // locks just that part. The only other new vote is a forced no.
   claim every attempt, draft in @drafts {
-    if not (old @drafts).has(attempt) and draft.vote is :yes(_) {
-      message is :prepare(asked, part)
-        and asked == attempt
-        and comparisons_hold(@disk.cells, part)
-        and identical(draft.locked, part)
+    if not (old @drafts).has(attempt) {
+      match message {
+        :prepare(asked, part) => asked == attempt
+          and is_true_vote(@disk.cells, part, draft.vote)
+          and (draft.vote is :busy(_)) == is_locked_out(old @disk, old @drafts, part)
+          and identical(draft.locked, if draft.vote is :yes(_) { part } else { Part {} })
+        :force(asked) =>
+          asked == attempt and draft.vote == :forced and identical(draft.locked, Part {})
+        else => false
+      }
     }
   }
 
@@ -169,13 +224,8 @@ fn Server.answer(edit self, asker: Node, attempt: Attempt, part: Part?) -> List<
 }
 
 fn Server.judge(self, part: Part) -> Vote {
-  spec is_free = every attempt: Attempt {
-    if locked_by(@disk, @drafts, attempt) is some(other) {
-      leaves_alone(part, other) and leaves_alone(other, part)
-    }
-  }
-
-  claim (result is :yes(_)) == (is_free and comparisons_hold(@disk.cells, part))
+  claim is_true_vote(@disk.cells, part, result)
+  claim (result is :busy(_)) == is_locked_out(@disk, @drafts, part)
 
   // Locks come first, since a locked cell may be about to change.
   for _, locked in @disk.undecided {
@@ -212,6 +262,7 @@ fn uses_key(part: Part, key: Text) -> Bool {
 
 fn failed_comparisons(cells: Map<Text, Text>, part: Part) -> List<Mismatch> {
   claim result.is_empty() == comparisons_hold(cells, part)
+  claim are_mismatches(cells, part, result)
 
   var mismatches = List<Mismatch>()
   for key, expected in part.compares {
