@@ -13,6 +13,13 @@ pub type Counter { attempt_limit: AttemptLimit, pub readonly open: Map<Attempt, 
 pub fn Counter.new(attempt_limit: AttemptLimit) -> Counter { Counter { attempt_limit } }
 
 pub fn Counter.submit(edit self, request: Request) -> List<Effect> {
+  // The request is kept as it was given, and every server is sent its part.
+  spec first = Attempt { request: request.name, number: 1, servers: request.parts.keys() }
+  claim @open.get(first) is some(open)
+    and identical(open.parts, request.parts)
+    and open.votes.is_empty()
+    and asks_the_silent(result, first, open)
+
   attempt = Attempt { request: request.name, number: 1, servers: request.parts.keys() }
   @open[attempt] = Open { parts: request.parts }
   @ask_for_votes(attempt)
@@ -28,6 +35,19 @@ pub fn Counter.receive(edit self, from: Node, message: Message) -> List<Effect> 
         and next.request == report.attempt.request
         and next.number == report.attempt.number + 1
         and identical(open.parts, (old @open)[report.attempt].parts))
+  }
+
+  // It counts each vote, and the last one brings the announcement.
+  claim if from is :server(server) and message is :vote(attempt, vote) {
+    if (old @open).get(attempt) is some(open) {
+      if every name in attempt.servers { name == server or open.votes.has(name) } {
+        result.first() is some(:report(report))
+          and report.attempt == attempt
+          and tally.tells_everyone(result, report)
+      } else {
+        @open.has(attempt) and @open[attempt].votes.get(server) == vote
+      }
+    }
   }
 
   :server(server) = from else return []
@@ -49,7 +69,11 @@ pub fn Counter.receive(edit self, from: Node, message: Message) -> List<Effect> 
   effects
 }
 
-pub fn Counter.wake(self, timer: Timer) -> List<Effect> { @ask_for_votes(timer.attempt) }
+pub fn Counter.wake(self, timer: Timer) -> List<Effect> {
+  claim if @open.get(timer.attempt) is some(open) { asks_the_silent(result, timer.attempt, open) }
+
+  @ask_for_votes(timer.attempt)
+}
 
 pub fn Counter.restart(edit self) {
   claim @open.is_empty()
@@ -68,6 +92,7 @@ pub fn Counter.would_retry(self, report: Report) -> Bool {
 fn Counter.ask_for_votes(self, attempt: Attempt) -> List<Effect> {
   claim every effect in result { tally.is_question(effect) }
   claim every effect in result { carries_own_part(@open, effect) }
+  claim if @open.get(attempt) is some(open) { asks_the_silent(result, attempt, open) }
 
   open = @open.get(attempt) else return []
   var effects = List<Effect>()
@@ -79,6 +104,13 @@ fn Counter.ask_for_votes(self, attempt: Attempt) -> List<Effect> {
 
   effects.push(:start(Timer { wait: :votes, attempt }))
   effects
+}
+
+// Every server that hasn't voted is sent its part, and will be again after a timeout.
+spec fn asks_the_silent(effects: [Effect], attempt: Attempt, open: Open) -> Bool {
+  effects.has(:start(Timer { wait: :votes, attempt })) and every server, part in open.parts {
+    open.votes.has(server) or effects.has(:send(:server(server), :prepare(attempt, part)))
+  }
 }
 
 // A server is asked about its own part of the request, and no other.

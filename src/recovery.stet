@@ -6,9 +6,46 @@ import ./tally
 // A finished tally is kept, so that a server which asks late doesn't cause a second report.
 pub type Recovery { pub readonly tallies: Map<Attempt, Map<Text, Vote>> = Map() }
 
+// Every server whose vote is missing is forced, and will be again after a timeout.
+spec fn forces_missing(effects: [Effect], attempt: Attempt, votes: Map<Text, Vote>) -> Bool {
+  every server in attempt.servers {
+    if not votes.has(server) {
+      effects.has(:send(:server(server), :force(attempt)))
+        and effects.has(:start(Timer { wait: :votes, attempt }))
+    }
+  }
+}
+
 pub fn Recovery.new() -> Recovery { Recovery {} }
 
 pub fn Recovery.receive(edit self, from: Node, message: Message) -> List<Effect> {
+  // It takes over an attempt as soon as a server has stalled, and tells a late one the outcome.
+  claim if from is :server(_) and message is :stalled(attempt) {
+    if (old @tallies).get(attempt) is some(votes) {
+      if tally.outcome(attempt, votes) is some(outcome) {
+        result.has(:send(from, :decide(attempt, outcome)))
+      }
+    } else {
+      @tallies.has(attempt) and forces_missing(result, attempt, Map())
+    }
+  }
+
+  // It counts each vote that it was missing, and the last one brings the announcement.
+  claim if from is :server(server) and message is :vote(attempt, vote) {
+    if (old @tallies).get(attempt) is some(before) and not before.has(server) {
+      votes = @tallies[attempt]
+      votes.get(server) == vote
+        and if tally.outcome(attempt, votes) is some(outcome) {
+          tally.tells_everyone(result, Report { attempt, outcome, votes })
+        }
+    }
+  }
+
+  // Only a crash makes it forget a tally or a vote.
+  claim every attempt, votes in old @tallies {
+    @tallies.has(attempt) and every server, vote in votes { @tallies[attempt].get(server) == vote }
+  }
+
   :server(server) = from else return []
   match message {
     :stalled(attempt) => @take_over(server, attempt)
@@ -17,7 +54,13 @@ pub fn Recovery.receive(edit self, from: Node, message: Message) -> List<Effect>
   }
 }
 
-pub fn Recovery.wake(self, timer: Timer) -> List<Effect> { @ask_for_votes(timer.attempt) }
+pub fn Recovery.wake(self, timer: Timer) -> List<Effect> {
+  claim if @tallies.get(timer.attempt) is some(votes) {
+    forces_missing(result, timer.attempt, votes)
+  }
+
+  @ask_for_votes(timer.attempt)
+}
 
 pub fn Recovery.restart(edit self) {
   claim @tallies.is_empty()
@@ -47,6 +90,7 @@ fn Recovery.count(edit self, server: Text, attempt: Attempt, vote: Vote) -> List
 // write the forced no.
 fn Recovery.ask_for_votes(self, attempt: Attempt) -> List<Effect> {
   claim every effect in result { tally.is_question(effect) }
+  claim if @tallies.get(attempt) is some(votes) { forces_missing(result, attempt, votes) }
 
   votes = @tallies.get(attempt) else return []
   var effects = List<Effect>()

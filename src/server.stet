@@ -166,6 +166,18 @@ pub fn Server.receive(edit self, from: Node, message: Message) -> List<Effect> {
     }
   }
 
+  // Whoever asks gets the vote on disk. If there's none, one is on its way there, and by the claim
+  // above, a force makes that a no.
+  claim if message is :prepare(attempt, _) | :force(attempt) {
+    if @disk.votes.get(attempt) is some(vote) {
+      result.has(:send(from, :vote(attempt, vote)))
+    } else if not (old @drafts).has(attempt) {
+      @drafts.get(attempt) is some(draft)
+        and draft.asker == from
+        and result.has(:start(Timer { wait: :disk, attempt }))
+    }
+  }
+
   match message {
     :prepare(attempt, part) => @answer(from, attempt, part)
     :force(attempt) => @answer(from, attempt, none)
@@ -192,6 +204,18 @@ pub fn Server.wake(edit self, timer: Timer) -> List<Effect> {
     }
   }
 
+  // A finished write is on disk and is sent to whoever asked, and the wait for the outcome begins.
+  claim if timer.wait == :disk and (old @drafts).get(timer.attempt) is some(draft) {
+    @disk.votes.get(timer.attempt) == draft.vote
+      and result.has(:send(draft.asker, :vote(timer.attempt, draft.vote)))
+      and result.has(:start(Timer { wait: :outcome, attempt: timer.attempt }))
+  }
+
+  // It keeps asking the recovery node for as long as it has no outcome.
+  claim if timer.wait == :outcome and @disk.undecided.has(timer.attempt) {
+    result.has(:send(:recovery, :stalled(timer.attempt))) and result.has(:start(timer))
+  }
+
   match timer.wait {
     :disk => @finish_write(timer.attempt)
     :outcome => @ask_for_outcome(timer.attempt)
@@ -203,6 +227,9 @@ pub fn Server.wake(edit self, timer: Timer) -> List<Effect> {
 pub fn Server.restart(edit self) -> List<Effect> {
   claim identical(@disk, old @disk) and @drafts.is_empty()
   claim every effect in result { effect is :start(_) }
+  claim every attempt, _ in @disk.undecided {
+    result.has(:start(Timer { wait: :outcome, attempt }))
+  }
 
   @drafts.clear()
   @disk.undecided.map((attempt, _) => Effect.start(Timer { wait: :outcome, attempt }))

@@ -26,9 +26,18 @@ pub spec fn is_question(effect: Effect) -> Bool {
   effect is :send(_, :prepare(_, _)) | :send(_, :force(_)) | :start(_)
 }
 
+// The outcome is reported, and every involved server is sent it.
+pub spec fn tells_everyone(effects: [Effect], report: Report) -> Bool {
+  is_reported = effects.first() is some(:report(given)) and identical(given, report)
+  is_reported and every server in report.attempt.servers {
+    effects.has(:send(:server(server), :decide(report.attempt, report.outcome)))
+  }
+}
+
 // Reports an outcome, and sends it to every involved server.
 pub fn announce(report: Report) -> List<Effect> {
   claim every effect in result { is_announcement(effect, report) }
+  claim tells_everyone(result, report)
 
   var effects: List<Effect> = [:report(report)]
   for server in report.attempt.servers {
