@@ -1,9 +1,11 @@
 // All the nodes, and the messages between them. Nothing here knows the time. The caller chooses
 // which message arrives next, which is lost or repeated, which timer fires and who crashes.
+part origins
+
 import ./counter { AttemptLimit, Counter }
-import ./protocol { Attempt, Effect, Message, Node, Outcome, Report, Request, Timer, Vote }
+import ./protocol { Attempt, Effect, Message, Node, Outcome, Part, Report, Request, Timer, Vote }
 import ./recovery { Recovery }
-import ./server { Server }
+import ./server { Server, is_applied, is_true_vote }
 
 pub data Packet { from: Node, to: Node, message: Message }
 pub data Announcement { from: Node, report: Report }
@@ -23,14 +25,22 @@ pub type Cluster {
   pub readonly counters: Map<Text, Counter>,
   pub readonly recovery: Recovery,
   pub readonly traffic: Traffic = Traffic {},
+  request_names: Set<Text> = Set(),
+  requests: ProofOnly<Requests> = proof_only(SpecMap<Text, Request>()),
 }
   // No vote on any disk ever changes.
   claim every method { keeps_votes(old @servers, @servers) }
 
-  // Only a message can change a cell. `deliver` says which.
+  // Nor does a recorded outcome. A vote reaches the disk just as it was cast.
+  claim every method {
+    every name, server in old @servers { only_moves_on(server, @servers[name]) }
+  }
+
+  // Only a message can change a cell, or cast a vote. `deliver` says how.
   claim every method except [deliver] {
     every name, server in @servers {
       identical(server.disk.cells, (old @servers)[name].disk.cells)
+        and every attempt, _ in server.drafts { (old @servers)[name].drafts.has(attempt) }
     }
   }
 
@@ -50,6 +60,19 @@ pub type Cluster {
   }
   claim every attempt, votes in @recovery.tallies { are_on_disk(@servers, attempt, votes) }
 
+  // `requests` has what was submitted, and nothing else.
+  claim every name: Text { @requests.has(name) == @request_names.has(name) }
+  claim every method except [submit] { identical(@requests, old @requests) }
+
+  // Every attempt, wherever it is, comes from one of those requests, and carries its parts.
+  claim every said in @traffic.announcements { is_genuine(@requests, said.report.attempt) }
+  claim every name, server in @servers { has_genuine_votes(@requests, name, server) }
+  claim every _, packet in @traffic.packets {
+    is_genuine_message(@requests, packet.to, packet.message)
+  }
+  claim every _, counter in @counters { has_genuine_attempts(@requests, counter) }
+  claim every attempt, _ in @recovery.tallies { is_genuine(@requests, attempt) }
+
 pub spec fn vote_on_disk(servers: Map<Text, Server>, name: Text, attempt: Attempt) -> Vote? {
   if servers.get(name) is some(server) { server.disk.votes.get(attempt) } else { none }
 }
@@ -65,6 +88,22 @@ spec fn keeps_votes(before: Map<Text, Server>, after: Map<Text, Server>) -> Bool
   every name, server in before {
     every attempt, vote in server.disk.votes { vote_on_disk(after, name, attempt) == vote }
   }
+}
+
+spec fn only_moves_on(before: Server, after: Server) -> Bool {
+  keeps_outcomes = every attempt, outcome in before.disk.outcomes {
+    after.disk.outcomes.get(attempt) == outcome
+  }
+
+  keeps_drafts = every attempt, draft in before.drafts {
+    if after.drafts.get(attempt) is some(later) { identical(later, draft) }
+  }
+
+  writes_only_drafts = every attempt, vote in after.disk.votes {
+    before.disk.votes.has(attempt) or before.drafts.get(attempt)?.vote == vote
+  }
+
+  keeps_outcomes and keeps_drafts and writes_only_drafts
 }
 
 spec fn are_on_disk(servers: Map<Text, Server>, attempt: Attempt, votes: Map<Text, Vote>) -> Bool {
@@ -90,9 +129,13 @@ pub fn Cluster.new(
   counter_names: Set<Text>,
   attempt_limit: AttemptLimit,
 ) -> Cluster {
+  claim every name, cells in stock { identical(result.servers[name].disk.cells, cells) }
+
   var servers = Map<Text, Server>(), counters = Map<Text, Counter>()
   for name, cells in stock {
-    invariant every _, server in servers { server.disk.outcomes.is_empty() }
+    invariant every _, server in servers {
+      server.disk.votes.is_empty() and server.drafts.is_empty()
+    }
 
     servers[name] = Server.new(cells)
   }
@@ -102,17 +145,42 @@ pub fn Cluster.new(
 }
 
 pub fn Cluster.submit(edit self, counter: Text, request: Request) -> List<Job> {
+  require not @request_names.has(request.name)  // Servers tell requests apart by name.
+  claim identical(@requests, (old @requests).with_entry(request.name, request))
+
+  @request_names.add(request.name)
+  @requests = proof_only(@requests.with_entry(request.name, request))
   effects = @counters[counter].submit(request)
+  prove every effect in effects { is_genuine_effect(@requests, effect) }
   @traffic.post(:counter(counter), effects)
 }
 
 // The packet stays in the network until it's discarded, so it can arrive again.
 pub fn Cluster.deliver(edit self, packet: Int) -> List<Job> {
-  // A cell changes only as an attempt commits, with a durable yes from all of its servers.
+  // Cells change only as a server first learns that an attempt has committed, and then by exactly
+  // the writes that the request has for that server.
+  spec arrival = (old @traffic).packets[packet]
   claim every name, server in @servers {
-    identical(server.disk.cells, (old @servers)[name].disk.cells)
-      or ((old @traffic).packets[packet].message is :decide(attempt, _)
-        and is_outcome(@servers, attempt, :committed))
+    before = (old @servers)[name].disk
+    if arrival.to == :server(name)
+        and arrival.message is :decide(attempt, :committed)
+        and part_for(@requests, attempt, name) is some(own)
+        and not before.outcomes.has(attempt) {
+      server.disk.outcomes.get(attempt) == :committed
+        and is_applied(own, before.cells, server.disk.cells)
+    } else {
+      identical(server.disk.cells, before.cells)
+    }
+  }
+
+  // A vote that isn't forced is cast on the request's own part, and on the cells as they are.
+  claim every name, server in @servers {
+    every attempt, draft in server.drafts {
+      if not (old @servers)[name].drafts.has(attempt) and draft.vote != :forced {
+        part_for(@requests, attempt, name) is some(own)
+          and is_true_vote(server.disk.cells, own, draft.vote)
+      }
+    }
   }
 
   Packet { from, to, message } = @traffic.packets[packet]
@@ -124,11 +192,18 @@ pub fn Cluster.deliver(edit self, packet: Int) -> List<Job> {
 
   // Votes never change, so what was true before this step still is.
   prove keeps_votes(old @servers, @servers)
+  prove every attempt: Attempt {
+    every outcome: Outcome {
+      if is_outcome(old @servers, attempt, outcome) { is_outcome(@servers, attempt, outcome) }
+    }
+  }
+
   prove every _, sent in @traffic.packets { is_true_message(@servers, sent.from, sent.message) }
   prove every effect in effects {
     if effect is :send(_, reply) { is_true_message(@servers, to, reply) }
   }
 
+  prove every effect in effects { is_genuine_effect(@requests, effect) }
   @traffic.post(to, effects)
 }
 
@@ -148,6 +223,7 @@ pub fn Cluster.wake(edit self, node: Node, timer: Timer) -> List<Job> {
     if effect is :send(_, message) { is_true_message(@servers, node, message) }
   }
 
+  prove every effect in effects { is_genuine_effect(@requests, effect) }
   @traffic.post(node, effects)
 }
 

@@ -37,6 +37,14 @@ pub fn Counter.receive(edit self, from: Node, message: Message) -> List<Effect> 
         and identical(open.parts, (old @open)[report.attempt].parts))
   }
 
+  // It only announces an attempt of its own.
+  claim every effect in result {
+    effect is :start(_)
+      or (result.first() is some(:report(report))
+        and (old @open).has(report.attempt)
+        and tally.is_announcement(effect, report))
+  }
+
   // It counts each vote, and the last one brings the announcement.
   claim if from is :server(server) and message is :vote(attempt, vote) {
     if (old @open).get(attempt) is some(open) {
@@ -115,8 +123,9 @@ spec fn asks_the_silent(effects: [Effect], attempt: Attempt, open: Open) -> Bool
 
 // A server is asked about its own part of the request, and no other.
 spec fn carries_own_part(attempts: Map<Attempt, Open>, effect: Effect) -> Bool {
-  :send(to, :prepare(attempt, part)) = effect else return true
-  to is :server(server)
+  :send(to, message) = effect else return true
+  message is :prepare(attempt, part)
+    and to is :server(server)
     and attempts.get(attempt) is some(open)
     and open.parts.has(server)
     and identical(part, open.parts[server])

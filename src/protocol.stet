@@ -37,6 +37,13 @@ pub type Message =
   | decide(Attempt, Outcome)
   | stalled(Attempt)  // I voted long ago, and haven't heard the outcome.
 
+pub spec fn subject(message: Message) -> Attempt {
+  match message {
+    :prepare(attempt, _) | :vote(attempt, _) | :decide(attempt, _) => attempt
+    :force(attempt) | :stalled(attempt) => attempt
+  }
+}
+
 // What a node waits for. How long each takes is up to the machine, and no rule depends on it.
 pub type Wait =
   | disk     // A server's write is finishing.

@@ -16,9 +16,22 @@ spec fn forces_missing(effects: [Effect], attempt: Attempt, votes: Map<Text, Vot
   }
 }
 
+// It speaks only of attempts that it has taken over, and forces only the servers that they involve.
+spec fn is_about(tallies: Map<Attempt, Map<Text, Vote>>, effect: Effect) -> Bool {
+  match effect {
+    :send(:server(server), :force(attempt)) => tallies.has(attempt) and attempt.servers.has(server)
+    :send(_, :decide(attempt, _)) => tallies.has(attempt)
+    :send(_, _) => false
+    :report(report) => tallies.has(report.attempt)
+    :start(_) => true
+  }
+}
+
 pub fn Recovery.new() -> Recovery { Recovery {} }
 
 pub fn Recovery.receive(edit self, from: Node, message: Message) -> List<Effect> {
+  claim every effect in result { is_about(@tallies, effect) }
+
   // It takes over an attempt as soon as a server has stalled, and tells a late one the outcome.
   claim if from is :server(_) and message is :stalled(attempt) {
     if (old @tallies).get(attempt) is some(votes) {
@@ -90,6 +103,7 @@ fn Recovery.count(edit self, server: Text, attempt: Attempt, vote: Vote) -> List
 // write the forced no.
 fn Recovery.ask_for_votes(self, attempt: Attempt) -> List<Effect> {
   claim every effect in result { tally.is_question(effect) }
+  claim every effect in result { is_about(@tallies, effect) }
   claim if @tallies.get(attempt) is some(votes) { forces_missing(result, attempt, votes) }
 
   votes = @tallies.get(attempt) else return []

@@ -16,8 +16,11 @@ pub data Disk {
 pub data Draft { vote: Vote, locked: Part, asker: Node }
 
 pub type Server { pub readonly disk: Disk, pub readonly drafts: Map<Attempt, Draft> = Map() }
-  // No vote on disk ever changes, and a forced no is one of them.
+  // No vote on disk ever changes, and a forced no is one of them. Nor does an outcome.
   claim every method { keeps_votes(old @disk, @disk) }
+  claim every method {
+    every attempt, outcome in (old @disk).outcomes { @disk.outcomes.get(attempt) == outcome }
+  }
   claim every attempt, _ in @drafts { not @disk.votes.has(attempt) }
 
   // Each attempt that has a vote is either undecided or decided, so none is applied twice.
@@ -118,7 +121,8 @@ pub spec fn is_applied(part: Part, before: Map<Text, Text>, after: Map<Text, Tex
 pub spec fn is_backed_by(disk: Disk, effect: Effect) -> Bool {
   match effect {
     :send(_, :vote(attempt, vote)) => disk.votes.get(attempt) == vote
-    :send(_, :stalled(_)) | :start(_) => true
+    :send(_, :stalled(attempt)) => disk.votes.has(attempt)
+    :start(_) => true
     else => false
   }
 }
