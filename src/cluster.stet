@@ -1,6 +1,6 @@
 // All the nodes, and the messages between them. Nothing here knows the time. The caller chooses
 // which message arrives next, which is lost or repeated, which timer fires and who crashes.
-part origins
+part origins, retries
 
 import ./counter { AttemptLimit, Counter }
 import ./protocol { Attempt, Effect, Message, Node, Outcome, Part, Report, Request, Timer, Vote }
@@ -72,6 +72,15 @@ pub type Cluster {
   }
   claim every _, counter in @counters { has_genuine_attempts(@requests, counter) }
   claim every attempt, _ in @recovery.tallies { is_genuine(@requests, attempt) }
+
+  // An attempt is made only after each earlier one has aborted with no failed comparison.
+  claim every _, counter in @counters {
+    every attempt, _ in counter.open { is_in_turn(@servers, attempt) }
+  }
+  claim every _, packet in @traffic.packets {
+    if packet.message is :prepare(attempt, _) { is_in_turn(@servers, attempt) }
+  }
+  claim every _, server in @servers { votes_in_turn(@servers, server) }
 
 pub spec fn vote_on_disk(servers: Map<Text, Server>, name: Text, attempt: Attempt) -> Vote? {
   if servers.get(name) is some(server) { server.disk.votes.get(attempt) } else { none }
@@ -204,6 +213,24 @@ pub fn Cluster.deliver(edit self, packet: Int) -> List<Job> {
   }
 
   prove every effect in effects { is_genuine_effect(@requests, effect) }
+  proof turns_last(old @servers, @servers)
+  prove every effect in effects { effect is not :send(_, :prepare(_, _)) }
+  prove if to is :counter(name) and effects.first() is some(:report(report)) {
+    if (old @counters)[name].would_retry(report) { may_be_retried(@servers, report.attempt) }
+  }
+
+  prove if to is :counter(name) {
+    every attempt, _ in @counters[name].open { is_in_turn(@servers, attempt) }
+  } by {
+    if to is :counter(name) and effects.first() is some(:report(report)) {
+      prove every next, _ in @counters[name].open {
+        if not (old @counters)[name].open.has(next) { is_in_turn(@servers, next) }
+      } by {
+        next_is_in_turn(@servers, report.attempt, next)
+      }
+    }
+  }
+
   @traffic.post(to, effects)
 }
 
@@ -224,6 +251,11 @@ pub fn Cluster.wake(edit self, node: Node, timer: Timer) -> List<Job> {
   }
 
   prove every effect in effects { is_genuine_effect(@requests, effect) }
+  proof turns_last(old @servers, @servers)
+  prove every effect in effects {
+    if effect is :send(_, :prepare(attempt, _)) { is_in_turn(@servers, attempt) }
+  }
+
   @traffic.post(node, effects)
 }
 
@@ -236,6 +268,7 @@ pub fn Cluster.restart(edit self, node: Node) -> List<Job> {
     :recovery => @recovery.restart()
   }
 
+  proof turns_last(old @servers, @servers)
   @traffic.post(node, effects)
 }
 

@@ -26,13 +26,16 @@ pub fn Counter.submit(edit self, request: Request) -> List<Effect> {
 }
 
 pub fn Counter.receive(edit self, from: Node, message: Message) -> List<Effect> {
-  // Only an abort leads to another attempt, so that a request isn't carried out twice.
+  // Only an abort with no failed comparison leads to another attempt, and only up to the limit.
   claim every next, open in @open {
     (old @open).has(next)
       or (result.first() is some(:report(report))
         and report.outcome == :aborted
+        and (every _, vote in report.votes { vote is not :mismatched(_) })
+        and report.attempt.number < @attempt_limit
         and not @open.has(report.attempt)
         and next.request == report.attempt.request
+        and next.servers == report.attempt.servers
         and next.number == report.attempt.number + 1
         and identical(open.parts, (old @open)[report.attempt].parts))
   }

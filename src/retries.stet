@@ -1,0 +1,100 @@
+// Why no request is carried out twice, and none after a failed comparison: an attempt is made only
+// once every earlier one has aborted for some other reason.
+part of cluster
+
+spec fn has_mismatch(servers: Map<Text, Server>, attempt: Attempt) -> Bool {
+  any name in attempt.servers { vote_on_disk(servers, name, attempt) is some(:mismatched(_)) }
+}
+
+spec fn may_be_retried(servers: Map<Text, Server>, attempt: Attempt) -> Bool {
+  opaque
+  is_outcome(servers, attempt, :aborted) and not has_mismatch(servers, attempt)
+}
+
+spec fn is_in_turn(servers: Map<Text, Server>, attempt: Attempt) -> Bool {
+  opaque
+  attempt.number >= 1 and every earlier: Attempt {
+    is_same_request = earlier.request == attempt.request and earlier.servers == attempt.servers
+    if is_same_request and 1 <= earlier.number < attempt.number { may_be_retried(servers, earlier) }
+  }
+}
+
+// A forced no is left out, since it does nothing to a cell.
+spec fn votes_in_turn(servers: Map<Text, Server>, server: Server) -> Bool {
+  drafts = every attempt, draft in server.drafts {
+    draft.vote == :forced or is_in_turn(servers, attempt)
+  }
+
+  drafts
+    and every attempt, vote in server.disk.votes { vote == :forced or is_in_turn(servers, attempt) }
+}
+
+proof fn turns_last(before: Map<Text, Server>, after: Map<Text, Server>) {
+  require keeps_votes(before, after)
+  claim every attempt: Attempt {
+    if is_in_turn(before, attempt) { is_in_turn(after, attempt) }
+  }
+
+  prove every attempt: Attempt {
+    if may_be_retried(before, attempt) { may_be_retried(after, attempt) }
+  }
+}
+
+proof fn next_is_in_turn(servers: Map<Text, Server>, last: Attempt, next: Attempt) {
+  require is_in_turn(servers, last), may_be_retried(servers, last)
+  require next.request == last.request, next.servers == last.servers, next.number == last.number + 1
+  claim is_in_turn(servers, next)
+}
+
+// The server has made this attempt's writes.
+spec fn has_carried_out(cluster: Cluster, name: Text, attempt: Attempt) -> Bool {
+  cluster.servers.get(name) is some(server) and server.disk.outcomes.get(attempt) == :committed
+}
+
+// Some server has made the attempt's writes, or someone has been told that it committed.
+spec fn has_committed(cluster: Cluster, attempt: Attempt) -> Bool {
+  (any name, _ in cluster.servers { has_carried_out(cluster, name, attempt) })
+    or any said in cluster.traffic.announcements {
+      said.report.attempt == attempt and said.report.outcome == :committed
+    }
+}
+
+proof fn a_commit_is_in_turn(cluster: Cluster, attempt: Attempt) {
+  require has_committed(cluster, attempt)
+  claim is_genuine(cluster.requests, attempt) and is_outcome(cluster.servers, attempt, :committed)
+  claim is_in_turn(cluster.servers, attempt)
+
+  prove is_genuine(cluster.requests, attempt) and is_outcome(cluster.servers, attempt, :committed)
+  prove attempt.servers.size > 0
+  prove vote_on_disk(cluster.servers, attempt.servers[0], attempt) is some(:yes(_))
+}
+
+// Only one attempt at a request ever commits. By `deliver`, a server makes its writes only once.
+pub proof fn no_request_is_carried_out_twice(cluster: Cluster, a: Attempt, b: Attempt) {
+  require has_committed(cluster, a), has_committed(cluster, b), a.request == b.request
+  claim a == b
+
+  a_commit_is_in_turn(cluster, a)
+  a_commit_is_in_turn(cluster, b)
+  prove not may_be_retried(cluster.servers, a) and not may_be_retried(cluster.servers, b)
+}
+
+// If one comparison has failed on any disk, then no attempt at that request has committed, earlier
+// or later. So by `deliver`, the request has changed no cell on any server.
+pub proof fn a_failed_comparison_changes_nothing(
+  cluster: Cluster,
+  name: Text,
+  failed: Attempt,
+  other: Attempt,
+) {
+  require vote_on_disk(cluster.servers, name, failed) is some(:mismatched(_))
+  require other.request == failed.request
+  claim not has_committed(cluster, other)
+
+  if has_committed(cluster, other) {
+    a_commit_is_in_turn(cluster, other)
+    prove is_genuine(cluster.requests, failed) and failed.servers.has(name)
+    prove is_in_turn(cluster.servers, failed)
+    prove not may_be_retried(cluster.servers, failed) and not may_be_retried(cluster.servers, other)
+  }
+}
