@@ -132,6 +132,21 @@ spec fn is_true_message(servers: Map<Text, Server>, from: Node, message: Message
   }
 }
 
+proof fn truths_last(before: Map<Text, Server>, after: Map<Text, Server>) {
+  require keeps_votes(before, after)
+  claim every attempt: Attempt {
+    every outcome: Outcome {
+      if is_outcome(before, attempt, outcome) { is_outcome(after, attempt, outcome) }
+    }
+  }
+
+  claim every attempt: Attempt {
+    every votes: Map<Text, Vote> {
+      if are_on_disk(before, attempt, votes) { are_on_disk(after, attempt, votes) }
+    }
+  }
+}
+
 // `stock` has each server's opening cells.
 pub fn Cluster.new(
   stock: Map<Text, Map<Text, Text>>,
@@ -141,13 +156,7 @@ pub fn Cluster.new(
   claim every name, cells in stock { identical(result.servers[name].disk.cells, cells) }
 
   var servers = Map<Text, Server>(), counters = Map<Text, Counter>()
-  for name, cells in stock {
-    invariant every _, server in servers {
-      server.disk.votes.is_empty() and server.drafts.is_empty()
-    }
-
-    servers[name] = Server.new(cells)
-  }
+  for name, cells in stock { servers[name] = Server.new(cells) }
 
   for name in counter_names { counters[name] = Counter.new(attempt_limit) }
   Cluster { servers, counters, recovery: Recovery.new() }
@@ -200,35 +209,27 @@ pub fn Cluster.deliver(edit self, packet: Int) -> List<Job> {
   }
 
   // Votes never change, so what was true before this step still is.
-  prove keeps_votes(old @servers, @servers)
-  prove every attempt: Attempt {
-    every outcome: Outcome {
-      if is_outcome(old @servers, attempt, outcome) { is_outcome(@servers, attempt, outcome) }
-    }
-  }
-
+  proof truths_last(old @servers, @servers)
+  proof turns_last(old @servers, @servers)
   prove every _, sent in @traffic.packets { is_true_message(@servers, sent.from, sent.message) }
+
+  // So is all that's new.
   prove every effect in effects {
     if effect is :send(_, reply) { is_true_message(@servers, to, reply) }
   }
 
   prove every effect in effects { is_genuine_effect(@requests, effect) }
-  proof turns_last(old @servers, @servers)
   prove every effect in effects { effect is not :send(_, :prepare(_, _)) }
+
+  // A counter's new attempt follows the abort that it has just reported.
   prove if to is :counter(name) and effects.first() is some(:report(report)) {
-    if (old @counters)[name].would_retry(report) { may_be_retried(@servers, report.attempt) }
+    if @counters[name].would_retry(report) { may_be_retried(@servers, report.attempt) }
   }
 
   prove if to is :counter(name) {
     every attempt, _ in @counters[name].open { is_in_turn(@servers, attempt) }
   } by {
-    if to is :counter(name) and effects.first() is some(:report(report)) {
-      prove every next, _ in @counters[name].open {
-        if not (old @counters)[name].open.has(next) { is_in_turn(@servers, next) }
-      } by {
-        next_is_in_turn(@servers, report.attempt, next)
-      }
-    }
+    retries_are_in_turn(@servers)
   }
 
   @traffic.post(to, effects)

@@ -11,11 +11,16 @@ spec fn may_be_retried(servers: Map<Text, Server>, attempt: Attempt) -> Bool {
   is_outcome(servers, attempt, :aborted) and not has_mismatch(servers, attempt)
 }
 
+spec fn is_same_request(a: Attempt, b: Attempt) -> Bool {
+  a.request == b.request and a.servers == b.servers
+}
+
 spec fn is_in_turn(servers: Map<Text, Server>, attempt: Attempt) -> Bool {
   opaque
   attempt.number >= 1 and every earlier: Attempt {
-    is_same_request = earlier.request == attempt.request and earlier.servers == attempt.servers
-    if is_same_request and 1 <= earlier.number < attempt.number { may_be_retried(servers, earlier) }
+    if is_same_request(earlier, attempt) and 1 <= earlier.number < attempt.number {
+      may_be_retried(servers, earlier)
+    }
   }
 }
 
@@ -40,10 +45,15 @@ proof fn turns_last(before: Map<Text, Server>, after: Map<Text, Server>) {
   }
 }
 
-proof fn next_is_in_turn(servers: Map<Text, Server>, last: Attempt, next: Attempt) {
-  require is_in_turn(servers, last), may_be_retried(servers, last)
-  require next.request == last.request, next.servers == last.servers, next.number == last.number + 1
-  claim is_in_turn(servers, next)
+proof fn retries_are_in_turn(servers: Map<Text, Server>) {
+  claim every last: Attempt {
+    every next: Attempt {
+      is_next = is_same_request(last, next) and next.number == last.number + 1
+      if is_next and is_in_turn(servers, last) and may_be_retried(servers, last) {
+        is_in_turn(servers, next)
+      }
+    }
+  }
 }
 
 // The server has made this attempt's writes.
@@ -65,7 +75,6 @@ proof fn a_commit_is_in_turn(cluster: Cluster, attempt: Attempt) {
   claim is_in_turn(cluster.servers, attempt)
 
   prove is_genuine(cluster.requests, attempt) and is_outcome(cluster.servers, attempt, :committed)
-  prove attempt.servers.size > 0
   prove vote_on_disk(cluster.servers, attempt.servers[0], attempt) is some(:yes(_))
 }
 
@@ -76,6 +85,8 @@ pub proof fn no_request_is_carried_out_twice(cluster: Cluster, a: Attempt, b: At
 
   a_commit_is_in_turn(cluster, a)
   a_commit_is_in_turn(cluster, b)
+
+  // Neither aborted, so neither can be the earlier one.
   prove not may_be_retried(cluster.servers, a) and not may_be_retried(cluster.servers, b)
 }
 
