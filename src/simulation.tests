@@ -49,6 +49,15 @@ test "a server that's down for an hour keeps its yes" {
     == ["3600022 recovery 1 committed"]
 }
 
+test "a timer dies in a crash" {
+  // Servers that are down don't ask for recovery, so there's nothing left to do.
+  expect ending("crash north at 1\ncrash boards at 8\ncrash queue at 8").stopped_at is none
+
+  // Servers that restart wait their 120 ms afresh.
+  expect outcomes("crash north at 1\nrestart boards at 50\nrestart queue at 50")
+    == ["185 recovery 1 committed"]
+}
+
 test "a live counter that's forced to abort tries again" {
   lines = outcomes("delay north to queue by 400 from 0 until 140")
   expect lines[..2] == ["144 recovery 1 aborted", "160 counter 1 aborted"]
