@@ -269,7 +269,11 @@ pub fn Cluster.restart(edit self, node: Node) -> List<Job> {
     :recovery => @recovery.restart()
   }
 
+  // As in `deliver`, what was true still is.
+  proof truths_last(old @servers, @servers)
   proof turns_last(old @servers, @servers)
+  prove every _, sent in @traffic.packets { is_true_message(@servers, sent.from, sent.message) }
+  prove every effect in effects { effect is :start(_) }
   @traffic.post(node, effects)
 }
 
@@ -287,11 +291,31 @@ spec fn adds_only(before: Traffic, after: Traffic, from: Node, effects: [Effect]
   }
 }
 
+spec fn is_job_for(traffic: Traffic, from: Node, effect: Effect, job: Job) -> Bool {
+  match effect {
+    :send(to, message) => job is :carry(id)
+      and id < traffic.sent_count
+      and traffic.packets.get(id) is some(packet)
+      and identical(packet, Packet { from, to, message })
+    :start(timer) => job == :start(from, timer)
+    :report(report) => job is :show(index)
+      and traffic.announcements.get(index) is some(said)
+      and identical(said, Announcement { from, report })
+  }
+}
+
 fn Traffic.post(edit self, from: Node, effects: [Effect]) -> List<Job> {
   claim adds_only(old self, self, from, effects)
 
+  // No effect is left out.
+  claim result.size == effects.size
+    and every at, job in result { is_job_for(self, from, effects[at], job) }
+
   var jobs = List<Job>()
-  for effect in effects {
+  for done, effect in effects {
+    invariant jobs.size == done
+    invariant every at, job in jobs { is_job_for(self, from, effects[at], job) }
+
     match effect {
       :send(to, message) => {
         jobs.push(:carry(@sent_count))
