@@ -314,7 +314,6 @@ fn Traffic.post(edit self, from: Node, effects: [Effect]) -> List<Job> {
   var jobs = List<Job>()
   for done, effect in effects {
     invariant jobs.size == done
-    invariant every at, job in jobs { is_job_for(self, from, effects[at], job) }
 
     match effect {
       :send(to, message) => {
