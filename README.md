@@ -53,25 +53,53 @@ that begins with `#` starts a comment. Declare a node before you name it. `recov
 ## What's proved
 
 These hold for any number of nodes, and any order of deliveries, losses, repeats, timeouts and
-crashes. An *attempt* is one try at a request. The claims are in src/cluster.stet,
-src/server.stet and src/counter.stet.
+crashes. An *attempt* is one try at a request. The claims about all the nodes together are in
+src/cluster.stet and its parts, src/origins.stet and src/retries.stet.
 
 - Every outcome that's announced, or that a server acts on, is "committed" exactly when every
-  involved server has a yes on disk. Every vote that's sent or reported is on its server's disk.
+  server that the request has a part for has a yes on disk. Every vote that's sent or reported is
+  on its server's disk.
 - No vote on disk ever changes, so a forced no never becomes a yes.
-- A server votes yes only if all of its part's comparisons hold, and a cell changes only when an
-  attempt commits. So one failed comparison changes no cell on any server.
-- A commit makes all of a server's writes, once. From the yes until then, its comparisons stay
-  true, and no other undecided attempt there writes a cell that it uses.
-- A counter starts another attempt only after the last one aborted.
+- A server's cells change only when it first learns that an attempt has committed, and then by
+  exactly the writes that the submitted request has for it.
+- If one comparison has failed on any server's disk, no attempt at that request ever commits. So it
+  changes no cell on any server.
+- At most one attempt at a request commits, so no request is carried out twice.
+- A yes has each value that the request reads on that server. A no for failed comparisons names all
+  that failed there, and no others. The values are those that the cells held when it voted.
+- From a yes until that server learns the outcome, what it compared and read stays as it was, and
+  no other undecided attempt there writes a cell that it uses.
+
+Each node is also proved to take its next step, by the claims in its own file.
+
+- A counter sends each server its part, asks the silent ones again on a timeout, and announces the
+  outcome to them all on the last vote.
+- A server that's asked repeats the vote on its disk. If it has cast none, it starts to write one,
+  and sends that when the write is done. For a force that's a no. For a part it's a yes, unless a
+  cell is locked or a comparison fails.
+- A server with a vote and no outcome asks the recovery node on each timeout, and sets that timer
+  again after a crash. It releases its locks when it's told the outcome.
+- The recovery node forces each missing vote, and again on each timeout. It announces the outcome
+  to every involved server on the last vote, and repeats it to a server that asks later.
+
+The proofs begin at the request that the cluster is given, and end at its disks, messages and
+announcements. That no two requests have the same name is checked at run time, by the parser and
+again on each submission.
 
 ## What's only tested
 
-- That every request is settled and every lock released once the faults end.
-- That a whole run equals its committed requests taken one at a time, each at most once, and that
-  the values in reads and failed comparisons are right. src/model.tests checks this and the line
-  above under random faults.
-- Reading scenarios, the simulated clock and network, and the printed words.
+src/model.tests checks the first five under random faults, against a model that works out every
+vote. Its runs include ones that stop in the middle of a commit, ones in which a server or the
+recovery node stays down, and ones with few attempts.
+
+- That the steps add up: messages are carried, timers fire, and so every request is settled and
+  every lock released once the faults end.
+- That a whole run equals its committed requests taken one at a time.
+- That a counter does try again after a lock or a forced no, and which cell a "locked" vote names.
+- The fates, waiting servers and cells that end a run, and whether it counts as settled.
+- That a fate which a stopped run prints for a request that it has sent is either "undecided" or
+  the one that the whole run gives.
+- Reading scenarios, the simulated clock and network, the timeline's words and the exit codes.
 
 ## What the simulation assumes
 
