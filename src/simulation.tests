@@ -64,6 +64,12 @@ test "a live counter that's forced to abort tries again" {
   expect lines.size == 3 and lines[2].ends_with("counter 2 committed")
 }
 
+test "a request that was forced to no doesn't commit when its delayed part arrives" {
+  faults = "delay north to queue by 400 from 0 until 1\ndrop north to queue from 1 until 400"
+  expect outcomes(faults) == ["144 recovery 1 aborted", "410 counter 1 aborted"]
+  expect ending(faults).cluster.servers["boards"].disk.cells["oak"] == "free"
+}
+
 test "a run ends when there's nothing left to do, with an empty network" {
   end = ending("loss 30\nduplicate 30\nlatency 1 to 20")
   expect end.stopped_at is none and end.cluster.traffic.packets.is_empty()
