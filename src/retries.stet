@@ -109,3 +109,19 @@ pub proof fn a_failed_comparison_changes_nothing(
     prove not may_be_retried(cluster.servers, failed) and not may_be_retried(cluster.servers, other)
   }
 }
+
+// If a no has been forced on any disk, then no attempt at that request has committed, earlier or
+// later, and no server has a vote on a later one.
+pub proof fn a_forced_no_ends_the_request(
+  cluster: Cluster,
+  name: Text,
+  forced: Attempt,
+  other: Attempt,
+) {
+  require vote_on_disk(cluster.servers, name, forced) == :forced
+  require other.request == forced.request
+  claim not has_committed(cluster, other)
+  claim if other.number > forced.number {
+    every voter: Text { vote_on_disk(cluster.servers, voter, other) is none }
+  }
+}
