@@ -9,12 +9,16 @@
   votes no to the later one, rather than make it wait, and its counter tries again.
 - **How does the recovery node learn that a counter has died?** The spec doesn't say, and a dead
   counter looks just like a slow one. A server that has waited too long for an outcome asks the
-  recovery node, so it may also force a no on a counter that's alive. That counter tries again.
+  recovery node, so it may also force a no on a counter that's alive.
+- **May a live counter send a request again after a forced no?** The spec says that a forced no can
+  never become a yes, so it doesn't, and the request ends "aborted". The price is that a slow link,
+  or a server that's briefly down, can abort a good request, which then has to be entered afresh.
 
 ## Rules that must always hold
 1. A request commits exactly when every involved server has durably voted yes. It never goes
    through on some servers and not on others, and nobody is told an outcome that isn't so.
-2. A forced no never becomes a yes when the delayed request arrives. No vote on disk ever changes.
+2. A forced no never becomes a yes when the delayed request arrives, nor by another attempt at that
+   request. No vote on disk ever changes.
 3. One failed comparison leaves every board and queue entry unchanged.
 4. No board is claimed twice: what a request compared or read stays as it was until it's decided.
 5. No request is carried out twice, however often it's sent or tried.
@@ -28,7 +32,7 @@
   last scripted event or link fault. A request that's due after the stop is "not done".
 - Requests may share a cell that they only compare or read. A lock is checked before a comparison,
   so a locked cell is reported as locked, whatever it holds.
-- A request with a failed comparison isn't tried again. Before any other retry, the counter waits
+- A request is tried again only if every no was for a lock. Before each retry, the counter waits
   a random time of up to one timeout for each attempt, counting the new one.
 - A counter works on any number of requests at once. It forgets them in a crash, and a request
   that's due while it's down is never sent.

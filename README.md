@@ -47,7 +47,7 @@ that begins with `#` starts a comment. Declare a node before you name it. `recov
 | `delay NODE to NODE by MS from MS until MS` | Holds it up instead |
 | `latency MS to MS` | How long a message takes (5 to 5) |
 | `loss PERCENT`, `duplicate PERCENT` | Random faults on every link (0) |
-| `attempts COUNT` | How many times a counter tries if it meets a lock or a forced no (10) |
+| `attempts COUNT` | How many times a counter tries if it meets a lock (10) |
 | `stop at MS` | Ends the run then (see NOTES.md for the default) |
 
 ## What's proved
@@ -59,7 +59,8 @@ src/cluster.stet and its parts, src/origins.stet and src/retries.stet.
 - Every outcome that's announced, or that a server acts on, is "committed" exactly when every
   server that the request has a part for has a yes on disk. Every vote that's sent or reported is
   on its server's disk.
-- No vote on disk ever changes, so a forced no never becomes a yes.
+- No vote on disk ever changes. Once a no is forced on any server's disk, no attempt at that request
+  ever commits, and no server votes on a later one.
 - A server's cells change only when it first learns that an attempt has committed, and then by
   exactly the writes that the submitted request has for it.
 - If one comparison has failed on any server's disk, no attempt at that request ever commits. So it
@@ -95,7 +96,7 @@ recovery node stays down, and ones with few attempts.
 - That the steps add up: messages are carried, timers fire, and so every request is settled and
   every lock released once the faults end.
 - That a whole run equals its committed requests taken one at a time.
-- That a counter does try again after a lock or a forced no, and which cell a "locked" vote names.
+- That a counter does try again after a lock, and which cell a "locked" vote names.
 - The fates, waiting servers and cells that end a run, and whether it counts as settled.
 - That a fate which a stopped run prints for a request that it has sent is either "undecided" or
   the one that the whole run gives.

@@ -73,13 +73,12 @@ pub type Cluster {
   claim every _, counter in @counters { has_genuine_attempts(@requests, counter) }
   claim every attempt, _ in @recovery.tallies { is_genuine(@requests, attempt) }
 
-  // An attempt is made only after each earlier one has aborted with no failed comparison.
+  // An attempt is made only after each earlier one has aborted for nothing but locks.
   claim every _, counter in @counters {
     every attempt, _ in counter.open { is_in_turn(@servers, attempt) }
   }
-  claim every _, packet in @traffic.packets {
-    if packet.message is :prepare(attempt, _) { is_in_turn(@servers, attempt) }
-  }
+  claim every _, packet in @traffic.packets { asks_in_turn(@servers, packet.message) }
+  claim every attempt, _ in @recovery.tallies { is_in_turn(@servers, attempt) }
   claim every _, server in @servers { votes_in_turn(@servers, server) }
 
 pub spec fn vote_on_disk(servers: Map<Text, Server>, name: Text, attempt: Attempt) -> Vote? {
@@ -232,6 +231,10 @@ pub fn Cluster.deliver(edit self, packet: Int) -> List<Job> {
     retries_are_in_turn(@servers)
   }
 
+  prove every effect in effects {
+    if effect is :send(_, reply) { asks_in_turn(@servers, reply) }
+  }
+
   @traffic.post(to, effects)
 }
 
@@ -254,7 +257,7 @@ pub fn Cluster.wake(edit self, node: Node, timer: Timer) -> List<Job> {
   prove every effect in effects { is_genuine_effect(@requests, effect) }
   proof turns_last(old @servers, @servers)
   prove every effect in effects {
-    if effect is :send(_, :prepare(attempt, _)) { is_in_turn(@servers, attempt) }
+    if effect is :send(_, message) { asks_in_turn(@servers, message) }
   }
 
   @traffic.post(node, effects)

@@ -26,12 +26,12 @@ pub fn Counter.submit(edit self, request: Request) -> List<Effect> {
 }
 
 pub fn Counter.receive(edit self, from: Node, message: Message) -> List<Effect> {
-  // Only an abort with no failed comparison leads to another attempt, and only up to the limit.
+  // Only an abort for nothing but locks leads to another attempt, and only up to the limit.
   claim every next, open in @open {
     (old @open).has(next)
       or (result.first() is some(:report(report))
         and report.outcome == :aborted
-        and (every _, vote in report.votes { vote is not :mismatched(_) })
+        and (every _, vote in report.votes { vote is not :mismatched(_) | :forced })
         and report.attempt.number < @attempt_limit
         and not @open.has(report.attempt)
         and next.request == report.attempt.request
@@ -92,10 +92,11 @@ pub fn Counter.restart(edit self) {
   @open.clear()
 }
 
-// Says whether this counter, on reaching this outcome, tries the request again.
+// Says whether this counter, on reaching this outcome, tries the request again. A lock passes, but
+// a failed comparison or a forced no is the request's answer.
 pub fn Counter.would_retry(self, report: Report) -> Bool {
   report.outcome == :aborted
-    and not has_mismatch(report.votes)
+    and report.votes.all((_, vote) => vote is :yes(_) | :busy(_))
     and report.attempt.number < @attempt_limit
 }
 
@@ -133,5 +134,3 @@ spec fn carries_own_part(attempts: Map<Attempt, Open>, effect: Effect) -> Bool {
     and open.parts.has(server)
     and identical(part, open.parts[server])
 }
-
-fn has_mismatch(votes: Map<Text, Vote>) -> Bool { votes.any((_, vote) => vote is :mismatched(_)) }

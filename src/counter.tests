@@ -46,21 +46,21 @@ test "the last yes commits" {
   expect counter.open.is_empty()
 }
 
-test "a failed comparison isn't tried again" {
+test "a failed comparison or a forced no isn't tried again" {
   var counter = Counter.new(3)
   _ = counter.submit(order())
-  effects = counter.hear(1, :mismatched([]))
+  effects = counter.hear(1, each(Vote.mismatched([]), Vote.forced))
   expect effects[0] is :report(Report { outcome: :aborted, .. })
   expect counter.open.is_empty()
 }
 
-test "any other no is tried again, up to the limit, and old votes don't count" {
+test "a lock is tried again, up to the limit, and old votes don't count" {
   var counter = Counter.new(2)
   _ = counter.submit(order())
-  effects = counter.hear(1, each(Vote.forced, Vote.busy("next")))
+  effects = counter.hear(1, :busy("next"))
   expect effects.last() == Effect.start(Timer { wait: :turn, attempt: numbered(2) })
   expect counter.hear(1, :yes([])).is_empty()
-  expect counter.hear(2, :forced)[0] is :report(Report { outcome: :aborted, .. })
+  expect counter.hear(2, :busy("next"))[0] is :report(Report { outcome: :aborted, .. })
   expect counter.open.is_empty()
 }
 

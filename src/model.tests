@@ -71,7 +71,7 @@ fn Model.end_attempt(edit self, counter: Text, report: Report) {
 fn Model.is_final(self, report: Report) -> Bool {
   report.outcome == :committed
     or report.attempt.number == @attempt_limit
-    or report.votes.any((_, vote) => vote is :mismatched(_))
+    or report.votes.any((_, vote) => vote is :mismatched(_) | :forced)
 }
 
 fn Model.check_packet(edit self, now: Int, packet: Packet) {

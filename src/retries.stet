@@ -1,14 +1,16 @@
-// Why no request is carried out twice, and none after a failed comparison: an attempt is made only
-// once every earlier one has aborted for some other reason.
+// Why no request is carried out twice, and none after a failed comparison or a forced no: an
+// attempt is made only once every earlier one has aborted for nothing but locks.
 part of cluster
 
-spec fn has_mismatch(servers: Map<Text, Server>, attempt: Attempt) -> Bool {
-  any name in attempt.servers { vote_on_disk(servers, name, attempt) is some(:mismatched(_)) }
+spec fn has_final_no(servers: Map<Text, Server>, attempt: Attempt) -> Bool {
+  any name in attempt.servers {
+    vote_on_disk(servers, name, attempt) is some(:mismatched(_) | :forced)
+  }
 }
 
 spec fn may_be_retried(servers: Map<Text, Server>, attempt: Attempt) -> Bool {
   opaque
-  is_outcome(servers, attempt, :aborted) and not has_mismatch(servers, attempt)
+  is_outcome(servers, attempt, :aborted) and not has_final_no(servers, attempt)
 }
 
 spec fn is_same_request(a: Attempt, b: Attempt) -> Bool {
@@ -24,14 +26,17 @@ spec fn is_in_turn(servers: Map<Text, Server>, attempt: Attempt) -> Bool {
   }
 }
 
-// A forced no is left out, since it does nothing to a cell.
-spec fn votes_in_turn(servers: Map<Text, Server>, server: Server) -> Bool {
-  drafts = every attempt, draft in server.drafts {
-    draft.vote == :forced or is_in_turn(servers, attempt)
+// These are the messages that can lead to a new vote.
+spec fn asks_in_turn(servers: Map<Text, Server>, message: Message) -> Bool {
+  match message {
+    :prepare(attempt, _) | :force(attempt) | :stalled(attempt) => is_in_turn(servers, attempt)
+    :vote(_, _) | :decide(_, _) => true
   }
+}
 
-  drafts
-    and every attempt, vote in server.disk.votes { vote == :forced or is_in_turn(servers, attempt) }
+spec fn votes_in_turn(servers: Map<Text, Server>, server: Server) -> Bool {
+  drafts = every attempt, _ in server.drafts { is_in_turn(servers, attempt) }
+  drafts and every attempt, _ in server.disk.votes { is_in_turn(servers, attempt) }
 }
 
 proof fn turns_last(before: Map<Text, Server>, after: Map<Text, Server>) {
@@ -123,5 +128,13 @@ pub proof fn a_forced_no_ends_the_request(
   claim not has_committed(cluster, other)
   claim if other.number > forced.number {
     every voter: Text { vote_on_disk(cluster.servers, voter, other) is none }
+  }
+
+  prove is_genuine(cluster.requests, forced) and forced.servers.has(name)
+  prove is_in_turn(cluster.servers, forced) and not may_be_retried(cluster.servers, forced)
+
+  if has_committed(cluster, other) {
+    a_commit_is_in_turn(cluster, other)
+    prove not may_be_retried(cluster.servers, other)
   }
 }

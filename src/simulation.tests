@@ -58,10 +58,9 @@ test "a timer dies in a crash" {
     == ["185 recovery 1 committed"]
 }
 
-test "a live counter that's forced to abort tries again" {
-  lines = outcomes("delay north to queue by 400 from 0 until 140")
-  expect lines[..2] == ["144 recovery 1 aborted", "160 counter 1 aborted"]
-  expect lines.size == 3 and lines[2].ends_with("counter 2 committed")
+test "a live counter that's forced to abort doesn't try again" {
+  expect outcomes("delay north to queue by 400 from 0 until 140")
+    == ["144 recovery 1 aborted", "160 counter 1 aborted"]
 }
 
 test "a request that was forced to no doesn't commit when its delayed part arrives" {

@@ -33,21 +33,32 @@ expect fate_after("crash north at 11\ncrash recovery at 0")
 
 expect fate_after("crash north at 11\nrestart queue at 16") == "a  aborted  queue: no, forced"
 
-// The first attempt is forced to abort.
+// The request is forced to abort, which recovery reports at 154 ms and the counter at 170 ms.
 const held_up = "delay north to queue by 400 from 0 until 150\n"
 
-expect fate_after(held_up) == "a  committed"
-expect fate_after(held_up + "attempts 1") == "a  aborted  queue: no, forced"
-expect fate_after(held_up + "stop at 170").starts_with("a  undecided")
+expect fate_after(held_up + each("", "attempts 1", "stop at 160", "stop at 170"))
+  == "a  aborted  queue: no, forced"
 
-// Recovery reports that abort at 154 ms, but the counter doesn't hear of it until 170 ms.
+// The first attempt meets a lock, and the counter doesn't hear of it until 170 ms.
+const locked_out = """
+  request b from north at 9
+    write boards/oak free
+  drop boards to north from 17 until 150
+
+  """
+
+expect fate_after(locked_out) == "a  committed"
+expect fate_after(locked_out + "attempts 1") == "a  aborted    boards: no, oak is locked"
+expect fate_after(locked_out + "stop at 170").starts_with("a  undecided")
+
+// Recovery reports that abort at 152 ms.
 test "an abort isn't the end while the counter may still try again" {
-  stopped = held_up + "stop at 160\n"
-  expect fate_after(stopped) == "a  undecided  boards: yes; queue: no, forced"
+  stopped = locked_out + "stop at 160\n"
+  expect fate_after(stopped) == "a  undecided  boards: no, oak is locked; queue: yes"
   expect not summary_after(stopped).is_settled
 
   no_retry = stopped + each("attempts 1", "crash north at 155")
-  expect fate_after(no_retry) == "a  aborted  queue: no, forced"
+  expect fate_after(no_retry) == "a  aborted    boards: no, oak is locked"
   expect summary_after(no_retry).is_settled
 }
 
