@@ -37,7 +37,7 @@ pub type Cluster {
   }
 
   // Only a message can change a cell, or cast a vote. `deliver` says how.
-  claim every method except [deliver] {
+  claim every method except [deliver, deliver_to_server] {
     every name, server in @servers {
       identical(server.disk.cells, (old @servers)[name].disk.cells)
         and every attempt, _ in server.drafts { (old @servers)[name].drafts.has(attempt) }
@@ -201,11 +201,24 @@ pub fn Cluster.deliver(edit self, packet: Int) -> List<Job> {
   }
 
   Packet { from, to, message } = @traffic.packets[packet]
-  effects = match to {
-    :server(name) => @servers[name].receive(from, message)
-    :counter(name) => @counters[name].receive(from, message)
-    :recovery => @recovery.receive(from, message)
+  match to {
+    :server(name) => @deliver_to_server(name, from, message)
+    :counter(name) => @deliver_to_counter(name, from, message)
+    :recovery => @deliver_to_recovery(from, message)
   }
+}
+
+// All that the cluster's claims say of a message in the network.
+spec fn may_arrive(cluster: Cluster, from: Node, to: Node, message: Message) -> Bool {
+  is_true_message(cluster.servers, from, message)
+    and is_genuine_message(cluster.requests, to, message)
+    and asks_in_turn(cluster.servers, message)
+}
+
+fn Cluster.deliver_to_server(edit self, name: Text, from: Node, message: Message) -> List<Job> {
+  proved require may_arrive(self, from, :server(name), message)
+
+  effects = @servers[name].receive(from, message)
 
   // Votes never change, so what was true before this step still is.
   proof truths_last(old @servers, @servers)
@@ -214,28 +227,45 @@ pub fn Cluster.deliver(edit self, packet: Int) -> List<Job> {
 
   // So is all that's new.
   prove every effect in effects {
-    if effect is :send(_, reply) { is_true_message(@servers, to, reply) }
+    if effect is :send(to, reply) { may_arrive(self, :server(name), to, reply) }
   }
 
+  @traffic.post(:server(name), effects)
+}
+
+fn Cluster.deliver_to_counter(edit self, name: Text, from: Node, message: Message) -> List<Job> {
+  proved require may_arrive(self, from, :counter(name), message)
+  claim identical(@servers, old @servers)
+
+  effects = @counters[name].receive(from, message)
+  prove if effects.first() is some(:report(report)) { is_true_report(@servers, report) }
   prove every effect in effects { is_genuine_effect(@requests, effect) }
-  prove every effect in effects { effect is not :send(_, :prepare(_, _)) }
 
-  // A counter's new attempt follows the abort that it has just reported.
-  prove if to is :counter(name) and effects.first() is some(:report(report)) {
-    if @counters[name].would_retry(report) { may_be_retried(@servers, report.attempt) }
+  // A new attempt follows the abort that it has just reported.
+  prove if effects.first() is some(:report(report)) and @counters[name].would_retry(report) {
+    may_be_retried(@servers, report.attempt)
   }
 
-  prove if to is :counter(name) {
-    every attempt, _ in @counters[name].open { is_in_turn(@servers, attempt) }
-  } by {
+  prove every attempt, _ in @counters[name].open { is_in_turn(@servers, attempt) } by {
     retries_are_in_turn(@servers)
   }
 
+  @traffic.post(:counter(name), effects)
+}
+
+fn Cluster.deliver_to_recovery(edit self, from: Node, message: Message) -> List<Job> {
+  proved require may_arrive(self, from, :recovery, message)
+  claim identical(@servers, old @servers)
+
+  effects = @recovery.receive(from, message)
+  prove every attempt, votes in @recovery.tallies { are_on_disk(@servers, attempt, votes) }
+  prove every attempt, _ in @recovery.tallies { is_in_turn(@servers, attempt) }
+  prove every effect in effects { is_genuine_effect(@requests, effect) }
   prove every effect in effects {
-    if effect is :send(_, reply) { asks_in_turn(@servers, reply) }
+    if effect is :send(_, reply) { is_true_message(@servers, :recovery, reply) }
   }
 
-  @traffic.post(to, effects)
+  @traffic.post(:recovery, effects)
 }
 
 pub fn Cluster.discard(edit self, packet: Int) { @traffic.packets.swap_remove(packet) }
