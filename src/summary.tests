@@ -31,6 +31,12 @@ expect fate_after("crash north at 11\nstop at 16").starts_with("a  undecided")
 expect fate_after("crash north at 11\ncrash recovery at 0")
   == "a  undecided  boards: yes; queue: yes"
 
+test "a request has committed once every yes is on disk, though nobody is left to say so" {
+  faults = "crash north at 11\ncrash recovery at 0"
+  expect fate_after(faults) == "a  committed"
+  expect not summary_after(faults).is_settled
+}
+
 expect fate_after("crash north at 11\nrestart queue at 16") == "a  aborted  queue: no, forced"
 
 // The request is forced to abort, which recovery reports at 154 ms and the counter at 170 ms.
