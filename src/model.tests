@@ -196,6 +196,18 @@ fn Model.compare_with_summary(edit self, plan: Scenario, ending: Ending) {
   expect printed.is_settled == @is_settled
 }
 
+// The spec's rule for a commit, which doesn't depend on anyone having said so.
+fn Model.has_every_yes(self, request: Text, cluster: Cluster) -> Bool {
+  servers = @requests.get(request)?.parts.keys() else return false
+  for number in 1..=@attempt_limit {
+    attempt = Attempt { request, number, servers }
+    are_yes = servers.map(name => cluster.servers[name].disk.votes.get(attempt) is some(:yes(_)))
+    if not are_yes.has(false) { return true }
+  }
+
+  false
+}
+
 fn titled(title: Text, rows: List<Text>) -> List<Text> {
   if rows.is_empty() { rows } else { [title] + rows }
 }
@@ -208,7 +220,11 @@ fn audit_any(text: Str, seed: u64) -> Model {
   model.compare_with_disks(ending.stopped_at else Int.max_value(), ending.cluster)
   model.compare_with_summary(plan, ending)
   model.was_stopped = ending.stopped_at is not none
-  for name, fate in model.fates { expect model.committed.has(name) == (fate == "committed") }
+  for name, fate in model.fates {
+    expect (fate == "committed") == model.has_every_yes(name, ending.cluster)
+    expect fate == "committed" or not model.committed.has(name)
+  }
+
   model
 }
 
