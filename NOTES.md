@@ -36,9 +36,8 @@
   a random time of up to one timeout for each attempt, counting the new one.
 - A counter works on any number of requests at once. It forgets them in a crash, and a request
   that's due while it's down is never sent.
-- A request ends "undecided" if an attempt at it is under way and nobody has announced its outcome,
-  even if every vote is on disk. So does one that recovery aborted, if its counter is alive and
-  would try again on hearing that.
+- A request's fate is read from the disks, whether or not anyone has announced it. It's "undecided"
+  if its last attempt lacks a vote, or met a lock and its counter is alive and would try again.
 - An outcome may be printed more than once: by the counter, and by each life of the recovery node.
 - Restarting a node that's up crashes it first. Scripted events at the same time happen in the
   file's order, and before any message or timer of that time. Overlapping delays on a link add up.

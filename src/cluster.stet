@@ -114,11 +114,15 @@ spec fn only_moves_on(before: Server, after: Server) -> Bool {
   keeps_outcomes and keeps_drafts and writes_only_drafts
 }
 
-spec fn are_on_disk(servers: Map<Text, Server>, attempt: Attempt, votes: Map<Text, Vote>) -> Bool {
+pub spec fn are_on_disk(
+  servers: Map<Text, Server>,
+  attempt: Attempt,
+  votes: Map<Text, Vote>,
+) -> Bool {
   every name, vote in votes { vote_on_disk(servers, name, attempt) == vote }
 }
 
-spec fn is_true_report(servers: Map<Text, Server>, report: Report) -> Bool {
+pub spec fn is_true_report(servers: Map<Text, Server>, report: Report) -> Bool {
   is_outcome(servers, report.attempt, report.outcome)
     and are_on_disk(servers, report.attempt, report.votes)
 }

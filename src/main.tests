@@ -26,10 +26,11 @@ test "the trace shows the delayed request getting the forced no" with scenarios 
   })
 }
 
-test "a run that leaves a request undecided exits with 1" with scenarios {
+test "a run that leaves a server waiting exits with 1" with scenarios {
   with_tool(() => {
     result = run_command("run -", input: "{dead_counter}crash recovery at 0")
-    expect result.exit_code == 1 and result.stdout.contains("table  undecided")
+    expect result.exit_code == 1 and result.stdout.contains("table  committed")
+    expect result.stdout.contains("Servers still waiting for an outcome\n  boards   table\n")
   })
 }
 
@@ -37,7 +38,7 @@ test "a run that's cut short exits with 1 until every server has the outcome" wi
   order = "server a b\ncounter c\nrequest r from c at 0\nwrite a/x 1\nwrite b/x 1\n"
   (ending, exit_code, row) = each(
     ("stop at 6", 1, "r  undecided  a: no vote yet; b: no vote yet"),
-    ("stop at 11", 1, "r  undecided  a: yes; b: yes"),
+    ("stop at 11", 1, "r  committed"),
     ("stop at 16", 1, "r  committed"),
     ("stop at 17", 0, "r  committed"),
     ("crash b at 6", 1, "r  undecided  a: yes; b: no vote yet"),

@@ -65,13 +65,17 @@ fn Model.observe(edit self, now: Int, happening: Happening) {
 fn Model.end_attempt(edit self, counter: Text, report: Report) {
   name = report.attempt.request
   expect @tasks[name] == Task { counter, attempt: report.attempt }
-  if @is_final(report) { @tasks.swap_remove(name) } else { @tasks[name].attempt.number += 1 }
+  if @is_final(report.attempt, report.votes.values()) {
+    @tasks.swap_remove(name)
+  } else {
+    @tasks[name].attempt.number += 1
+  }
 }
 
-fn Model.is_final(self, report: Report) -> Bool {
-  report.outcome == :committed
-    or report.attempt.number == @attempt_limit
-    or report.votes.any((_, vote) => vote is :mismatched(_) | :forced)
+fn Model.is_final(self, attempt: Attempt, votes: [Vote]) -> Bool {
+  votes.all(vote => vote is :yes(_))
+    or attempt.number == @attempt_limit
+    or votes.any(vote => vote is :mismatched(_) | :forced)
 }
 
 fn Model.check_packet(edit self, now: Int, packet: Packet) {
@@ -152,15 +156,16 @@ fn Model.fate(self, request: Text, cluster: Cluster) -> Text {
 
   attempts = traces.filter(attempt => attempt.request == request)
   latest = attempts.max_by(it => it.number) else return "not done it reached no server's disk"
-  var votes = List<Text>(), refusals = List<Text>()
+  var votes = List<Text>(), refusals = List<Text>(), cast = List<Vote>()
   for name in latest.servers {
     vote = cluster.servers[name].disk.votes.get(latest)
     words = "{name}: {vote.map(it => vote_text(it)) else "no vote yet"}"
     votes.push(words)
     if vote is not some(:yes(_)) { refusals.push(words) }
+    if vote is some(given) { cast.push(given) }
   }
 
-  if not @reports.has(latest) or (@tasks.has(request) and not @is_final(@reports[latest])) {
+  if cast.size < latest.servers.size or (@tasks.has(request) and not @is_final(latest, cast)) {
     return "undecided {votes.join("; ")}"
   }
 

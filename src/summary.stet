@@ -1,9 +1,10 @@
 // How a run left each request and each cell.
 import unicode
-import ./cluster { Cluster }
-import ./protocol { Attempt, Report }
+import ./cluster { Cluster, are_on_disk, is_outcome, is_true_report, vote_on_disk }
+import ./protocol { Attempt, Report, Vote }
 import ./scenario { Scenario }
 import ./simulation { Ending }
+import ./tally
 import ./timeline { attempt_name, vote_text }
 
 pub type Fate =
@@ -11,53 +12,87 @@ pub type Fate =
   | undecided(Attempt)
   | unheard  // No server has a vote on it, and no counter is sending it.
 
-// Returns each request's fate, in the scenario's order.
+// Returns each request's fate, in the scenario's order. The disks decide it, whether or not anyone
+// has announced it.
 pub fn fates(scenario: Scenario, cluster: Cluster) -> Map<Text, Fate> {
+  claim every _, fate in result { is_true_fate(cluster, fate) }
+
   var by_request = Map<Text, Fate>()
   for event in scenario.events {
     if event.action is :submit(_, request) { by_request[request.name] = :unheard }
   }
 
-  var reported = Set<Attempt>()
-  for said in cluster.traffic.announcements {
-    attempt = said.report.attempt
-    reported.add(attempt)
+  for name, attempt in latest_attempts(cluster) {
+    invariant every _, known in by_request { is_true_fate(cluster, known) }
 
-    // Recovery may report an old attempt after the counter has reported a newer one.
-    edit fate = by_request[attempt.request]
-    if fate is :decided(other) and other.attempt.number > attempt.number { continue }
-    fate = :decided(said.report)
+    by_request[name] = fate_on_disk(cluster, attempt)
   }
 
-  for attempt in live_attempts(cluster) {
-    if not reported.has(attempt) { by_request[attempt.request] = :undecided(attempt) }
-  }
-
-  // Recovery's abort isn't the end of a request whose counter has yet to hear of it, and try again.
+  // An abort isn't the end of a request whose counter has yet to hear of it, and try again.
   for _, counter in cluster.counters {
+    invariant every _, known in by_request { is_true_fate(cluster, known) }
+
     for attempt, _ in counter.open {
+      invariant every _, known in by_request { is_true_fate(cluster, known) }
+
       edit fate = by_request[attempt.request]
-      if fate is :decided(report) and counter.would_retry(report) { fate = :undecided(attempt) }
+      if fate is :decided(report) and counter.would_retry(report) {
+        fate = :undecided(report.attempt)
+      }
     }
   }
 
   by_request
 }
 
-// The attempts that a counter, a server or the network still holds.
-fn live_attempts(cluster: Cluster) -> Set<Attempt> {
-  var attempts = Set<Attempt>()
-  for _, counter in cluster.counters { attempts.extend(counter.open.keys()) }
+// An outcome is the one that the disks give, and no attempt with every yes on disk goes without.
+spec fn is_true_fate(cluster: Cluster, fate: Fate) -> Bool {
+  match fate {
+    :decided(report) => is_true_report(cluster.servers, report)
+    :undecided(attempt) => not is_outcome(cluster.servers, attempt, :committed)
+    :unheard => true
+  }
+}
+
+fn fate_on_disk(cluster: Cluster, attempt: Attempt) -> Fate {
+  claim is_true_fate(cluster, result)
+
+  var votes = Map<Text, Vote>()
+  for done, name in attempt.servers {
+    invariant are_on_disk(cluster.servers, attempt, votes)
+    invariant every seen in attempt.servers[..done] {
+      votes.get(seen) == vote_on_disk(cluster.servers, seen, attempt)
+    }
+
+    if cluster.servers[name].disk.votes.get(attempt) is some(vote) { votes[name] = vote }
+  }
+
+  outcome = tally.outcome(attempt, votes) else return :undecided(attempt)
+  :decided(Report { attempt, outcome, votes })
+}
+
+// Each request's last attempt that a counter, a server or the network holds.
+fn latest_attempts(cluster: Cluster) -> Map<Text, Attempt> {
+  var latest = Map<Text, Attempt>()
+  for _, counter in cluster.counters {
+    for attempt, _ in counter.open { keep_later(edit latest, attempt) }
+  }
+
   for _, server in cluster.servers {
-    attempts.extend(server.drafts.keys())
-    attempts.extend(server.disk.undecided.keys())
+    for attempt, _ in server.drafts { keep_later(edit latest, attempt) }
+    for attempt, _ in server.disk.votes { keep_later(edit latest, attempt) }
   }
 
   for _, packet in cluster.traffic.packets {
-    if packet.message is :prepare(attempt, _) { attempts.add(attempt) }
+    if packet.message is :prepare(attempt, _) { keep_later(edit latest, attempt) }
   }
 
-  attempts
+  latest
+}
+
+fn keep_later(edit latest: Map<Text, Attempt>, attempt: Attempt) {
+  if latest.get(attempt.request) is some(kept) and kept.number >= attempt.number { return }
+  latest[attempt.request] = attempt
 }
 
 pub data Summary { text: Text, is_settled: Bool }

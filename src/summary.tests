@@ -28,9 +28,6 @@ expect fate_after("loss 100") == "a  undecided  boards: no vote yet; queue: no v
 expect fate_after("crash north at 11\nstop at 12").starts_with("a  undecided")
 expect fate_after("crash north at 11\nstop at 16").starts_with("a  undecided")
 
-expect fate_after("crash north at 11\ncrash recovery at 0")
-  == "a  undecided  boards: yes; queue: yes"
-
 test "a request has committed once every yes is on disk, though nobody is left to say so" {
   faults = "crash north at 11\ncrash recovery at 0"
   expect fate_after(faults) == "a  committed"
