@@ -79,6 +79,14 @@ test "bad input exits with 2, and prints nothing else" with scenarios {
   })
 }
 
+test "a comparison after a comment and a lone CR isn't skipped" with scenarios {
+  order = "server a\ncounter c\nset a/x sold\nrequest r from c at 0\n"
+  with_tool(() => {
+    expect run_command("run -", input: "{order}write a/x mine # note\rcompare a/x free\n")
+      == CommandResult { exit_code: 2, stderr: "lumberyard: line 5: a control character\n" }
+  })
+}
+
 test "a reader that goes away ends the tool with 141" with scenarios {
   with_tool(() => {
     process = start_command("run dead-counter.txt")
