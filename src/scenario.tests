@@ -91,3 +91,20 @@ test "damaged text is read or refused, and never panics" (position: u16, new_byt
     return
   }
 }
+
+test "whatever ends a line, the next one is read or the text is refused" (position: u8) {
+  ending = each("\n", "\r\n", "\r", "\u{85}", "\u{2028}", "\u{2029}")
+  var text = ""
+  lines = everything.lines()
+  for index, line in lines {
+    text.add(line)
+    text.add(if index == Int(position) % lines.size { ending } else { "\n" })
+  }
+
+  scenario = parse(text) catch e {
+    expect not ending.ends_with("\n") and e.line_number == Int(position) % lines.size + 1
+    return
+  }
+
+  expect scenario == parse(everything)
+}
