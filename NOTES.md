@@ -43,3 +43,5 @@
   file's order, and before any message or timer of that time. Overlapping delays on a link add up.
 - Each request needs its own name and at least one line, and may compare, read and write each cell
   only once. If a setting such as `loss` is given twice, the last one holds for the whole run.
+- A line ends with LF or CR LF. Any other line break, such as a lone CR, is refused, even in a
+  comment.

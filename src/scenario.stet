@@ -81,6 +81,11 @@ table usage(word: Str) -> Str? {
 }
 
 fn Parser.read_line(edit self, line: Str) {
+  // An editor may show these as ending the line, so not even a comment can have one.
+  for c in line.chars {
+    if c is '\r' | '\u{85}' | '\u{2028}' | '\u{2029}' { fail @invalid("a control character") }
+  }
+
   var words = line.words().list()
   if words.find_where(word => word.starts_with("#")) is some(comment) { words.truncate(comment) }
   first = words.first() else return
