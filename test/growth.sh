@@ -11,3 +11,12 @@ play() {
 }
 
 play 150000 'print "request r" i " from c at 0\nwrite a/" i " 1"'
+
+# They all share one cell, as readers or as rivals.
+play 150000 'print "request r" i " from c at 0\nread a/saw\nwrite a/" i " 1"'
+play 1 'print "attempts 1\nrequest r" i " from c at 0\nwrite a/saw " i'
+
+# Each has a counter of its own, or faults of its own on the one link.
+play 150000 'print "counter c" i "\nrequest r" i " from c" i " at " i "\nwrite a/" i " 1"'
+play 150000 't = 100 * i; print "request r" i " from c at " t "\nwrite a/saw " i;
+  print "drop c to a from " t " until " t + 1 "\ndelay c to a by 3 from " t " until " t + 50'
