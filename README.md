@@ -67,7 +67,8 @@ src/cluster.stet and its parts, src/origins.stet and src/retries.stet.
   changes no cell on any server.
 - At most one attempt at a request commits, so no request is carried out twice.
 - A yes has each value that the request reads on that server. A no for failed comparisons names all
-  that failed there, and no others. The values are those that the cells held when it voted.
+  that failed there, and no others. The values are those that the cells held when it voted. A no
+  for a lock names a cell that an undecided attempt has locked against it.
 - From a yes until that server learns the outcome, what it compared and read stays as it was, and
   no other undecided attempt there writes a cell that it uses.
 
@@ -96,7 +97,7 @@ recovery node stays down, and ones with few attempts.
 - That the steps add up: messages are carried, timers fire, and so every request is settled and
   every lock released once the faults end.
 - That a whole run equals its committed requests taken one at a time.
-- That a counter does try again after a lock, and which cell a "locked" vote names.
+- That a counter does try again after a lock.
 - The fates, waiting servers and cells that end a run, and whether it counts as settled.
 - That a fate which a stopped run prints for a request that it has sent is either "undecided" or
   the one that the whole run gives.
@@ -106,5 +107,4 @@ recovery node stays down, and ones with few attempts.
 
 A disk never loses what it has finished writing, and an outcome and its writes reach it as one
 change. Messages aren't corrupted. Nothing is saved between runs, and no vote is forgotten within
-one. A day of 100,000 requests takes about 6 seconds. A server checks a request against each of its
-undecided ones, so 20,000 in the very same instant take about 13.
+one. A day of 100,000 requests takes about 6 seconds.

@@ -1,4 +1,5 @@
 // A server's rules. It votes once on each attempt, and tells nobody until the vote is on disk.
+import ./locks { Locks, count_of, is_contested, looks_at }
 import ./protocol {
   Attempt, Effect, Message, Mismatch, Node, Outcome, Part, Reading, Timer, Value, Vote,
 }
@@ -15,7 +16,11 @@ pub data Disk {
 // A vote that's on its way to the disk.
 pub data Draft { vote: Vote, locked: Part, asker: Node }
 
-pub type Server { pub readonly disk: Disk, pub readonly drafts: Map<Attempt, Draft> = Map() }
+pub type Server {
+  pub readonly disk: Disk,
+  pub readonly drafts: Map<Attempt, Draft> = Map(),
+  locks: Locks = Locks {},
+}
   // No vote on disk ever changes, and a forced no is one of them. Nor does an outcome.
   claim every method { keeps_votes(old @disk, @disk) }
   claim every method {
@@ -52,6 +57,24 @@ pub type Server { pub readonly disk: Disk, pub readonly drafts: Map<Attempt, Dra
       }
     }
   }
+
+  // `locks` counts the locks of the undecided attempts and the drafts, and no others.
+  claim are_counted(@locks, @disk.undecided, @drafts)
+
+spec fn are_counted(
+  locks: Locks,
+  undecided: Map<Attempt, Part>,
+  drafts: Map<Attempt, Draft>,
+) -> Bool {
+  opaque
+  every key: Text {
+    readers = undecided.values().count(part => looks_at(part, key))
+      + drafts.values().count(draft => looks_at(draft.locked, key))
+    writers = undecided.values().count(part => part.writes.has(key))
+      + drafts.values().count(draft => draft.locked.writes.has(key))
+    count_of(locks.readers, key) == readers and count_of(locks.writers, key) == writers
+  }
+}
 
 pub spec fn keeps_votes(before: Disk, after: Disk) -> Bool {
   every attempt, vote in before.votes { after.votes.get(attempt) == vote }
@@ -98,6 +121,19 @@ spec fn is_locked_out(disk: Disk, drafts: Map<Attempt, Draft>, part: Part) -> Bo
     locked_by(disk, drafts, attempt) is some(other)
       and not (leaves_alone(part, other) and leaves_alone(other, part))
   }
+}
+
+// This cell is the reason: the part and an undecided attempt both use it, and one of them writes
+// it.
+spec fn is_locked_against(disk: Disk, drafts: Map<Attempt, Draft>, part: Part, key: Text) -> Bool {
+  any attempt: Attempt {
+    locked_by(disk, drafts, attempt) is some(other) and clash(part, other, key)
+  }
+}
+
+spec fn clash(a: Part, b: Part, key: Text) -> Bool {
+  (a.writes.has(key) and (looks_at(b, key) or b.writes.has(key)))
+    or (looks_at(a, key) and b.writes.has(key))
 }
 
 spec fn locked_by(disk: Disk, drafts: Map<Attempt, Draft>, attempt: Attempt) -> Part? {
@@ -162,6 +198,7 @@ pub fn Server.receive(edit self, from: Node, message: Message) -> List<Effect> {
         :prepare(asked, part) => asked == attempt
           and is_true_vote(@disk.cells, part, draft.vote)
           and (draft.vote is :busy(_)) == is_locked_out(old @disk, old @drafts, part)
+          and (if draft.vote is :busy(key) { is_locked_against(old @disk, old @drafts, part, key) })
           and identical(draft.locked, if draft.vote is :yes(_) { part } else { Part {} })
         :force(asked) =>
           asked == attempt and draft.vote == :forced and identical(draft.locked, Part {})
@@ -235,7 +272,14 @@ pub fn Server.restart(edit self) -> List<Effect> {
     result.has(:start(Timer { wait: :outcome, attempt }))
   }
 
-  @drafts.clear()
+  while not @drafts.is_empty() {
+    invariant are_counted(@locks, @disk.undecided, @drafts)
+
+    attempt = copy @drafts.key_at(0)
+    draft = @drafts.swap_remove(attempt) else panic("the draft was just found")
+    @locks.release(draft.locked)
+  }
+
   @disk.undecided.map((attempt, _) => Effect.start(Timer { wait: :outcome, attempt }))
 }
 
@@ -250,6 +294,7 @@ fn Server.answer(edit self, asker: Node, attempt: Attempt, part: Part?) -> List<
     if draft.vote is :yes(_) { draft.locked = asked }
   }
 
+  @locks.acquire(draft.locked)
   @drafts[attempt] = draft
   [:start(Timer { wait: :disk, attempt })]
 }
@@ -257,38 +302,41 @@ fn Server.answer(edit self, asker: Node, attempt: Attempt, part: Part?) -> List<
 fn Server.judge(self, part: Part) -> Vote {
   claim is_true_vote(@disk.cells, part, result)
   claim (result is :busy(_)) == is_locked_out(@disk, @drafts, part)
+  claim if result is :busy(key) { is_locked_against(@disk, @drafts, part, key) }
 
   // Locks come first, since a locked cell may be about to change.
-  for _, locked in @disk.undecided {
-    if contested_key(part, locked) is some(key) { return :busy(key) }
+  prove every key: Text {
+    is_contested(@locks, part, key) == is_locked_against(@disk, @drafts, part, key)
+  } by {
+    counts_find_the_holders(self, part, key)
   }
 
-  for _, draft in @drafts {
-    if contested_key(part, draft.locked) is some(key) { return :busy(key) }
-  }
+  if @locks.contested_key(part) is some(key) { return :busy(key) }
 
   mismatches = failed_comparisons(@disk.cells, part)
   if not mismatches.is_empty() { return :mismatched(mismatches) }
   :yes(part.reads.map(key => Reading { key, value: @disk.cells.get(key) }))
 }
 
-// Finds a key that one part writes and the other uses.
-fn contested_key(a: Part, b: Part) -> Text? {
-  claim (result is none) == (leaves_alone(a, b) and leaves_alone(b, a))
+proof fn counts_find_the_holders(server: Server, asked: Part, key: Text) {
+  claim is_contested(server.locks, asked, key)
+    == is_locked_against(server.disk, server.drafts, asked, key)
 
-  for key, _ in a.writes {
-    if uses_key(b, key) { return key }
+  prove (count_of(server.locks.readers, key) > 0)
+    == ((any _, part in server.disk.undecided { looks_at(part, key) })
+      or any _, draft in server.drafts { looks_at(draft.locked, key) })
+
+  prove (count_of(server.locks.writers, key) > 0)
+    == ((any _, part in server.disk.undecided { part.writes.has(key) })
+      or any _, draft in server.drafts { draft.locked.writes.has(key) })
+
+  prove every attempt, part in server.disk.undecided {
+    locked_by(server.disk, server.drafts, attempt) is some(held) and identical(held, part)
   }
 
-  for key, _ in b.writes {
-    if uses_key(a, key) { return key }
+  prove every attempt, draft in server.drafts {
+    locked_by(server.disk, server.drafts, attempt) is some(held) and identical(held, draft.locked)
   }
-
-  none
-}
-
-fn uses_key(part: Part, key: Text) -> Bool {
-  part.compares.has(key) or part.reads.has(key) or part.writes.has(key)
 }
 
 fn failed_comparisons(cells: Map<Text, Text>, part: Part) -> List<Mismatch> {
@@ -320,6 +368,7 @@ fn Server.ask_for_outcome(self, attempt: Attempt) -> List<Effect> {
 fn Server.settle(edit self, attempt: Attempt, outcome: Outcome) {
   part = @disk.undecided.swap_remove(attempt) else return
   @disk.outcomes[attempt] = outcome
+  @locks.release(part)
   if outcome == :committed { apply_writes(edit @disk.cells, part) }
 }
 
