@@ -1,6 +1,7 @@
 // Plays a scenario on a simulated clock and network. One scenario and one seed give one history.
 import random
 import ./cluster { Announcement, Cluster, Job, Packet }
+import ./link { Link }
 import ./protocol { Node, Request, Timer }
 import ./scenario { Action, Network, Scenario }
 
@@ -31,6 +32,7 @@ pub fn run<E>(scenario: Scenario, seed: u64, observe: fn(Int, Happening) fails E
   var world = World {
     cluster: Cluster.new(scenario.stock, scenario.counters, scenario.attempt_limit),
     network: scenario.network,
+    faulty_links: Map.of_pairs(scenario.network.faults.map((ends, faults) => (ends, Link(faults)))),
     rng: random.new(seed),
   }
 
@@ -74,6 +76,7 @@ fn is_earlier(a: Entry, b: Entry) -> Bool { (a.at, a.order) < (b.at, b.order) }
 type World {
   cluster: Cluster,
   network: Network,
+  faulty_links: Map<(Node, Node), Link>,
   rng: random.Rng,
   now: Int = 0,
   agenda: Heap<Entry> = Heap(),
@@ -158,8 +161,7 @@ fn World.duration(edit self, timer: Timer) -> Int {
 
 fn World.carry(edit self, id: Int) {
   packet = @cluster.traffic.packets[id]
-  extra = link_delay(@network, packet, @now)
-  if extra is some(delay) and @rng.below(100) >= @network.loss {
+  if @link_delay(packet) is some(delay) and @rng.below(100) >= @network.loss {
     var arrival = @now + delay + @latency()
     if @rng.below(100) < @network.duplication {
       @schedule(arrival, :arrive(id, false))
@@ -175,15 +177,8 @@ fn World.carry(edit self, id: Int) {
 
 fn World.latency(edit self) -> Int { @rng.between(@network.latency.least, @network.latency.most) }
 
-// Adds up the delays on the packet's link, or returns none if the link drops it.
-fn link_delay(network: Network, packet: Packet, now: Int) -> Int? {
-  faults = network.faults.get((packet.from, packet.to)) else return 0
-  var total = 0
-  for fault in faults {
-    if not (fault.from <= now < fault.until) { continue }
-    :delay(extra) = fault.harm else return none
-    total += extra
-  }
-
-  total
+// Returns none if the packet's link drops it.
+fn World.link_delay(self, packet: Packet) -> Int? {
+  faulty = @faulty_links.get((packet.from, packet.to)) else return 0
+  faulty.delay_at(@now)
 }
