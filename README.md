@@ -58,7 +58,7 @@ src/cluster.stet and its parts, src/origins.stet and src/retries.stet.
 
 - Every outcome that's announced, or that a server acts on, is "committed" exactly when every
   server that the request has a part for has a yes on disk. Every vote that's sent or reported is
-  on its server's disk.
+  on its server's disk, and a report leaves no involved server's vote out.
 - No vote on disk ever changes. Once a no is forced on any server's disk, no attempt at that request
   ever commits, and no server votes on a later one.
 - A server's cells change only when it first learns that an attempt has committed, and then by
@@ -75,7 +75,8 @@ src/cluster.stet and its parts, src/origins.stet and src/retries.stet.
 Each node is also proved to take its next step, by the claims in its own file.
 
 - A counter sends each server its part, asks the silent ones again on a timeout, and announces the
-  outcome to them all on the last vote.
+  outcome to them all on the last vote. It tries again after a lock, up to its limit. One request
+  never disturbs its work on another, and a crash leaves it with nothing.
 - A server that's asked repeats the vote on its disk. If it has cast none, it starts to write one,
   and sends that when the write is done. For a force that's a no. For a part it's a yes, unless a
   cell is locked or a comparison fails.
@@ -97,7 +98,6 @@ recovery node stays down, and ones with few attempts.
 - That the steps add up: messages are carried, timers fire, and so every request is settled and
   every lock released once the faults end.
 - That a whole run equals its committed requests taken one at a time.
-- That a counter does try again after a lock.
 - The fates, waiting servers and cells that end a run, and whether it counts as settled.
 - That a fate which a stopped run prints for a request that it has sent is either "undecided" or
   the one that the whole run gives.

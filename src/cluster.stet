@@ -125,6 +125,7 @@ pub spec fn are_on_disk(
 pub spec fn is_true_report(servers: Map<Text, Server>, report: Report) -> Bool {
   is_outcome(servers, report.attempt, report.outcome)
     and are_on_disk(servers, report.attempt, report.votes)
+    and every name in report.attempt.servers { report.votes.has(name) }
 }
 
 spec fn is_true_message(servers: Map<Text, Server>, from: Node, message: Message) -> Bool {
@@ -299,6 +300,12 @@ pub fn Cluster.wake(edit self, node: Node, timer: Timer) -> List<Job> {
 
 // The node loses all that isn't on a disk.
 pub fn Cluster.restart(edit self, node: Node) -> List<Job> {
+  claim match node {
+    :server(name) => @servers[name].drafts.is_empty()
+    :counter(name) => @counters[name].open.is_empty()
+    :recovery => @recovery.tallies.is_empty()
+  }
+
   var effects = List<Effect>()
   match node {
     :server(name) => effects = @servers[name].restart()

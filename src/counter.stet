@@ -19,6 +19,7 @@ pub fn Counter.submit(edit self, request: Request) -> List<Effect> {
     and identical(open.parts, request.parts)
     and open.votes.is_empty()
     and asks_the_silent(result, first, open)
+  claim keeps_others(old @open, @open, request.name)
 
   attempt = Attempt { request: request.name, number: 1, servers: request.parts.keys() }
   @open[attempt] = Open { parts: request.parts }
@@ -40,6 +41,19 @@ pub fn Counter.receive(edit self, from: Node, message: Message) -> List<Effect> 
         and identical(open.parts, (old @open)[report.attempt].parts))
   }
 
+  // Every such abort does.
+  claim if result.first() is some(:report(report)) and report.outcome == :aborted {
+    if report.attempt.number < @attempt_limit
+        and every _, vote in report.votes { vote is not :mismatched(_) | :forced } {
+      result.last() is some(:start(timer))
+        and timer.attempt.request == report.attempt.request
+        and timer.attempt.number == report.attempt.number + 1
+        and @open.has(timer.attempt)
+    }
+  }
+
+  claim keeps_others(old @open, @open, protocol.subject(message).request)
+
   // It only announces an attempt of its own.
   claim every effect in result {
     effect is :start(_)
@@ -56,7 +70,9 @@ pub fn Counter.receive(edit self, from: Node, message: Message) -> List<Effect> 
           and report.attempt == attempt
           and tally.tells_everyone(result, report)
       } else {
-        @open.has(attempt) and @open[attempt].votes.get(server) == vote
+        @open.has(attempt)
+          and @open[attempt].votes.get(server) == vote
+          and every name, _ in open.votes { @open[attempt].votes.has(name) }
       }
     }
   }
@@ -116,6 +132,13 @@ fn Counter.ask_for_votes(self, attempt: Attempt) -> List<Effect> {
 
   effects.push(:start(Timer { wait: :votes, attempt }))
   effects
+}
+
+// Its work on every other request is as it was.
+spec fn keeps_others(before: Map<Attempt, Open>, after: Map<Attempt, Open>, request: Text) -> Bool {
+  every attempt, open in before {
+    attempt.request == request or (after.get(attempt) is some(kept) and identical(kept, open))
+  }
 }
 
 // Every server that hasn't voted is sent its part, and will be again after a timeout.

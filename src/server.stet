@@ -245,6 +245,9 @@ pub fn Server.wake(edit self, timer: Timer) -> List<Effect> {
     }
   }
 
+  // No draft is dropped on the way.
+  claim every attempt, _ in old @drafts { @drafts.has(attempt) or @disk.votes.has(attempt) }
+
   // A finished write is on disk and is sent to whoever asked, and the wait for the outcome begins.
   claim if timer.wait == :disk and (old @drafts).get(timer.attempt) is some(draft) {
     @disk.votes.get(timer.attempt) == draft.vote
