@@ -13,6 +13,18 @@
 - **May a live counter send a request again after a forced no?** The spec says that a forced no can
   never become a yes, so it doesn't, and the request ends "aborted". The price is that a slow link,
   or a server that's briefly down, can abort a good request, which then has to be entered afresh.
+- **Should a lock hide a failed comparison?** The spec has recovery print the failed comparisons. A
+  server that finds any of a part's cells locked compares none of them, so it reports only the lock.
+  It could instead report the failures on the cells that aren't locked, which would end the request.
+- **Should an abort for a lock say that it may not be the end?** The timeline prints "shelf
+  aborted", from the counter or from recovery, and may later print "shelf (attempt 2) committed". It
+  could number the first attempt too, or the counter could never try again.
+- **Is a request that was never sent a failure?** One that's due after `stop at`, or while its
+  counter is down, ends "not done", and the run can still exit with 0. It could exit with 1.
+- **Should a silent node be asked less and less often?** It's asked at a fixed rate, for each
+  request that waits for it. So 1,000 generated requests with one server down all day take about 10
+  seconds, and that grows with the square of the day. Backing off would be quicker, but would keep
+  locks for longer after the node comes back.
 
 ## Rules that must always hold
 1. A request commits exactly when every involved server has durably voted yes. It never goes
@@ -30,8 +42,8 @@
   highest latency, plus 10 ms. A server asks for recovery every four timeouts after its vote.
 - Without `stop at`, a run ends when there's nothing left to do, or else 2,000 timeouts after the
   last scripted event or link fault. A request that's due after the stop is "not done".
-- Requests may share a cell that they only compare or read. A lock is checked before a comparison,
-  so a locked cell is reported as locked, whatever it holds.
+- Requests may share a cell that they only compare or read. Locks are checked before any comparison,
+  so a part with a locked cell is reported as locked, whatever its cells hold.
 - A request is tried again only if every no was for a lock. Before each retry, the counter waits
   a random time of up to one timeout for each attempt, counting the new one.
 - A counter works on any number of requests at once. It forgets them in a crash, and a request

@@ -28,6 +28,7 @@ A run prints a timeline, each request's fate and the final cells. Part of the fi
 
 The same scenario and seed always print the same. The exit code is 0 if everything was settled, 1
 if a request is undecided or a server is still waiting, 2 for bad input, and 3 if output was lost.
+A pipe that closes early ends the run quietly, with 141.
 
 ## Scenarios
 
@@ -86,19 +87,22 @@ Each node is also proved to take its next step, by the claims in its own file.
   to every involved server on the last vote, and repeats it to a server that asks later.
 
 The proofs begin at the request that the cluster is given, and end at its disks, messages and
-announcements. That no two requests have the same name is checked at run time, by the parser and
-again on each submission.
+announcements. One more, in src/summary.stet, says that the outcome in a request's final fate is the
+one that the disks give for an attempt, and that an attempt with every yes on disk is never called
+undecided. Finding each request's last attempt is only tested. That no two requests have the same
+name is checked at run time, by the parser and again on each submission.
 
 ## What's only tested
 
-src/model.tests checks the first five under random faults, against a model that works out every
+src/model.tests checks the first four under random faults, against a model that works out every
 vote. Its runs include ones that stop in the middle of a commit, ones in which a server or the
 recovery node stays down, and ones with few attempts.
 
 - That the steps add up: messages are carried, timers fire, and so every request is settled and
   every lock released once the faults end.
 - That a whole run equals its committed requests taken one at a time.
-- The fates, waiting servers and cells that end a run, and whether it counts as settled.
+- The rest of what ends a run: which attempt a fate is about, whether an abort is still open to a
+  retry, the waiting servers, the cells, and whether it counts as settled.
 - That a fate which a stopped run prints for a request that it has sent is either "undecided" or
   the one that the whole run gives.
 - Reading scenarios, the simulated clock and network, the timeline's words and the exit codes.
@@ -107,4 +111,5 @@ recovery node stays down, and ones with few attempts.
 
 A disk never loses what it has finished writing, and an outcome and its writes reach it as one
 change. Messages aren't corrupted. Nothing is saved between runs, and no vote is forgotten within
-one. A day of 100,000 requests takes about 6 seconds.
+one. A day of 100,000 requests takes 6 to 10 seconds and 750 MB. test/growth.sh checks that bursts
+and long lists of faults are as quick. A node that stays down is slower to simulate (see NOTES.md).
