@@ -5,7 +5,7 @@ part origins, retries
 import ./counter { AttemptLimit, Counter }
 import ./protocol { Attempt, Effect, Message, Node, Outcome, Part, Report, Request, Timer, Vote }
 import ./recovery { Recovery }
-import ./server { Server, is_applied, is_true_vote }
+import ./server { Server, is_applied, is_true_vote, names_the_failures }
 
 pub data Packet { from: Node, to: Node, message: Message }
 pub data Announcement { from: Node, report: Report }
@@ -195,12 +195,14 @@ pub fn Cluster.deliver(edit self, packet: Int) -> List<Job> {
     }
   }
 
-  // A vote that isn't forced is cast on the request's own part, and on the cells as they are.
+  // A vote that isn't forced is cast on the request's own part, and on the cells and locks as they
+  // are.
   claim every name, server in @servers {
     every attempt, draft in server.drafts {
       if not (old @servers)[name].drafts.has(attempt) and draft.vote != :forced {
         part_for(@requests, attempt, name) is some(own)
           and is_true_vote(server.disk.cells, own, draft.vote)
+          and names_the_failures((old @servers)[name], own, draft.vote)
       }
     }
   }

@@ -94,3 +94,112 @@ test "a reader that goes away ends the tool with 141" with scenarios {
     expect process.wait_for_exit(1m) == 141
   })
 }
+
+const yard = """
+  server boards offcuts queue
+  counter north south
+  set boards/oak free
+  set boards/elm sold
+  """
+
+fn expect_in_yard(orders: Str, expected: CommandResult) {
+  with_tool(() => {
+    expect run_command("run -", input: "{yard}\n{orders}\n") == expected
+  })
+}
+
+test "a lock on one board doesn't hide that another is sold" with scenarios {
+  orders = """
+    request table from north at 0
+      write boards/oak table
+    request shelf from south at 1
+      compare boards/elm free
+      compare boards/oak free
+      write boards/elm shelf
+      write boards/oak shelf
+    crash south at 2
+    """
+  stdout = """
+          0 ms  north sends table to boards
+          1 ms  south sends shelf to boards
+          2 ms  south crashes
+         12 ms  north: table committed
+                  boards: yes
+        143 ms  recovery: shelf aborted
+                  boards: no, elm is sold (expected free)
+
+    Requests
+      table  committed
+      shelf  aborted    boards: no, elm is sold (expected free)
+
+    Cells
+      boards/elm  sold
+      boards/oak  table
+
+    """
+  expect_in_yard(orders, CommandResult { stdout })
+}
+
+test "a board that's about to be written isn't compared" with scenarios {
+  orders = """
+    attempts 1
+    request table from north at 0
+      write boards/oak table
+    request shelf from south at 1
+      compare boards/oak table
+    request bench from south at 2
+      compare boards/elm free
+      compare boards/oak table
+      compare boards/ash free
+    """
+  stdout = """
+          0 ms  north sends table to boards
+          1 ms  south sends shelf to boards
+          2 ms  south sends bench to boards
+         12 ms  north: table committed
+                  boards: yes
+         13 ms  south: shelf aborted
+                  boards: no, oak is locked
+         14 ms  south: bench aborted
+                  boards: no, elm is sold (expected free), ash is - (expected free)
+
+    Requests
+      table  committed
+      shelf  aborted    boards: no, oak is locked
+      bench  aborted    boards: no, elm is sold (expected free), ash is - (expected free)
+
+    Cells
+      boards/elm  sold
+      boards/oak  table
+
+    """
+  expect_in_yard(orders, CommandResult { stdout })
+}
+
+test "a board that's only being read is compared" with scenarios {
+  orders = """
+    request count from north at 0
+      read boards/elm
+    request shelf from south at 1
+      compare boards/elm free
+      write boards/elm shelf
+    """
+  stdout = """
+          0 ms  north sends count to boards
+          1 ms  south sends shelf to boards
+         12 ms  north: count committed
+                  boards: yes, elm is sold
+         13 ms  south: shelf aborted
+                  boards: no, elm is sold (expected free)
+
+    Requests
+      count  committed
+      shelf  aborted    boards: no, elm is sold (expected free)
+
+    Cells
+      boards/elm  sold
+      boards/oak  free
+
+    """
+  expect_in_yard(orders, CommandResult { stdout })
+}

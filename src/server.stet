@@ -91,17 +91,31 @@ pub spec fn are_readings(cells: Map<Text, Text>, part: Part, readings: [Reading]
   }
 }
 
-// These are all of the part's failed comparisons and no others, with what each cell holds.
+// Each is one of the part's comparisons, which has failed, with what its cell holds.
 spec fn are_mismatches(cells: Map<Text, Text>, part: Part, mismatches: [Mismatch]) -> Bool {
-  are_true = every it in mismatches {
+  every it in mismatches {
     part.compares.has(it.key)
       and it.expected == part.compares[it.key]
       and it.found == cells.get(it.key)
       and it.found != it.expected
   }
+}
 
-  are_true and every key, expected in part.compares {
-    cells.get(key) == expected or any it in mismatches { it.key == key }
+// The vote names each of the part's failed comparisons, except just those on a cell that may be
+// about to change.
+pub spec fn names_the_failures(server: Server, part: Part, vote: Vote) -> Bool {
+  every key, expected in part.compares {
+    is_named = vote is :mismatched(failed) and any it in failed { it.key == key }
+    is_named
+      == (server.disk.cells.get(key) != expected
+        and not is_about_to_change(server.disk, server.drafts, key))
+  }
+}
+
+// An undecided attempt has locked this cell for writing.
+spec fn is_about_to_change(disk: Disk, drafts: Map<Attempt, Draft>, key: Text) -> Bool {
+  any attempt: Attempt {
+    locked_by(disk, drafts, attempt) is some(other) and other.writes.has(key)
   }
 }
 
@@ -190,14 +204,17 @@ pub fn Server.receive(edit self, from: Node, message: Message) -> List<Effect> {
   claim every attempt, part in @disk.undecided { identical(part, (old @disk).undecided[attempt]) }
   claim every attempt, draft in old @drafts { identical(@drafts[attempt], draft) }
 
-  // A new vote on a part tells the truth about its cells, and is busy only if one is locked. A yes
-  // locks just that part. The only other new vote is a forced no.
+  // A new vote on a part tells the truth about its cells. A failed comparison comes first, and
+  // otherwise it's busy just if a cell is locked. A yes locks just that part. The only other new
+  // vote is a forced no.
   claim every attempt, draft in @drafts {
     if not (old @drafts).has(attempt) {
       match message {
         :prepare(asked, part) => asked == attempt
           and is_true_vote(@disk.cells, part, draft.vote)
-          and (draft.vote is :busy(_)) == is_locked_out(old @disk, old @drafts, part)
+          and names_the_failures(old self, part, draft.vote)
+          and (draft.vote is :mismatched(_)
+            or (draft.vote is :busy(_)) == is_locked_out(old @disk, old @drafts, part))
           and (if draft.vote is :busy(key) { is_locked_against(old @disk, old @drafts, part, key) })
           and identical(draft.locked, if draft.vote is :yes(_) { part } else { Part {} })
         :force(asked) =>
@@ -304,20 +321,20 @@ fn Server.answer(edit self, asker: Node, attempt: Attempt, part: Part?) -> List<
 
 fn Server.judge(self, part: Part) -> Vote {
   claim is_true_vote(@disk.cells, part, result)
-  claim (result is :busy(_)) == is_locked_out(@disk, @drafts, part)
+  claim names_the_failures(self, part, result)
+  claim result is :mismatched(_) or (result is :busy(_)) == is_locked_out(@disk, @drafts, part)
   claim if result is :busy(key) { is_locked_against(@disk, @drafts, part, key) }
 
-  // Locks come first, since a locked cell may be about to change.
   prove every key: Text {
     is_contested(@locks, part, key) == is_locked_against(@disk, @drafts, part, key)
   } by {
     counts_find_the_holders(self, part, key)
   }
 
-  if @locks.contested_key(part) is some(key) { return :busy(key) }
-
-  mismatches = failed_comparisons(@disk.cells, part)
+  // A failed comparison comes first, since a no for a lock invites another try.
+  mismatches = failed_comparisons(@disk.cells, @locks, part)
   if not mismatches.is_empty() { return :mismatched(mismatches) }
+  if @locks.contested_key(part) is some(key) { return :busy(key) }
   :yes(part.reads.map(key => Reading { key, value: @disk.cells.get(key) }))
 }
 
@@ -342,12 +359,16 @@ proof fn counts_find_the_holders(server: Server, asked: Part, key: Text) {
   }
 }
 
-fn failed_comparisons(cells: Map<Text, Text>, part: Part) -> List<Mismatch> {
-  claim result.is_empty() == comparisons_hold(cells, part)
+fn failed_comparisons(cells: Map<Text, Text>, locks: Locks, part: Part) -> List<Mismatch> {
   claim are_mismatches(cells, part, result)
+  claim every key, expected in part.compares {
+    (any it in result { it.key == key })
+      == (cells.get(key) != expected and count_of(locks.writers, key) <= 0)
+  }
 
   var mismatches = List<Mismatch>()
   for key, expected in part.compares {
+    if locks.has_writer(key) { continue }  // Its value may be about to change.
     found: Value = cells.get(key)
     if found != expected { mismatches.push(Mismatch { key, expected, found }) }
   }

@@ -91,3 +91,25 @@ test "readers share a cell, and keep a writer out even before their votes are on
   expect server.vote_on(:prepare(attempt_at("c"), reading("oak")))
     == :yes([Reading { key: "oak", value: "free" }])
 }
+
+test "a failed comparison comes before a lock, unless its cell is about to be written" {
+  var server = stocked(), part = Part {}
+  _ = server.receive(north, :prepare(attempt_at("a"), claiming("oak", "ann")))
+  if each(false, true) {
+    _ = server.wake(Timer { wait: :disk, attempt: attempt_at("a") })
+  }
+
+  part.compares["oak"] = each("free", "ann")
+  expect server.vote_on(:prepare(attempt_at("b"), part)) == :busy("oak")
+
+  part.compares["ash"] = "free"
+  expect server.vote_on(:prepare(attempt_at("c"), part))
+    == :mismatched([Mismatch { key: "ash", expected: "free", found: "sold" }])
+}
+
+test "a cell that others only read is compared, even by a part that would write it" {
+  var server = stocked()
+  _ = server.vote_on(:prepare(attempt_at("a"), reading("ash")))
+  expect server.vote_on(:prepare(attempt_at("b"), claiming("ash", "bob")))
+    == :mismatched([Mismatch { key: "ash", expected: "free", found: "sold" }])
+}

@@ -50,20 +50,21 @@ fn ServerModel.cast(edit self, now: Int, attempt: Attempt, allowed: List<Vote>, 
 }
 
 fn ServerModel.votes_for(self, part: Part) -> List<Vote> {
-  var locked = List<Vote>()
+  var locked = List<Vote>(), changing = Set<Text>()
   for _, other in @ballots {
     if other.outcome is not none or other.allowed[0] is not :yes(_) { continue }
+    changing.extend(other.part.writes.keys())
     for key in keys_of(part).intersection(keys_of(other.part)) {
       if part.writes.has(key) or other.part.writes.has(key) { locked.push(:busy(key)) }
     }
   }
 
-  if not locked.is_empty() { return locked }
   comparisons =
     part.compares.map((key, expected) => { Mismatch { key, expected, found: @cells.get(key) } })
 
-  failed = comparisons.filter(comparison => comparison.found != comparison.expected)
+  failed = comparisons.filter(it => it.found != it.expected and not changing.has(it.key))
   if not failed.is_empty() { return [:mismatched(failed)] }
+  if not locked.is_empty() { return locked }
   [:yes(part.reads.map(key => Reading { key, value: @cells.get(key) }))]
 }
 
