@@ -45,15 +45,15 @@ pub type Cluster {
   }
 
   // Every outcome that a server has acted on, or that anyone has been told, is the one that the
-  // disks give.
-  claim every _, server in @servers {
-    every attempt, outcome in server.disk.outcomes { is_outcome(@servers, attempt, outcome) }
+  // disks give. Only a server that voted yes is told before every vote is in, and only after a no.
+  claim every name, server in @servers {
+    every attempt, outcome in server.disk.outcomes { may_be_told(@servers, name, attempt, outcome) }
   }
   claim every said in @traffic.announcements { is_true_report(@servers, said.report) }
 
   // The reason is that all that's in the network, or in a node's memory, came from those disks.
   claim every _, packet in @traffic.packets {
-    is_true_message(@servers, packet.from, packet.message)
+    is_true_message(@servers, packet.from, packet.to, packet.message)
   }
   claim every _, counter in @counters {
     every attempt, open in counter.open { are_on_disk(@servers, attempt, open.votes) }
@@ -92,6 +92,25 @@ pub spec fn is_outcome(servers: Map<Text, Server>, attempt: Attempt, outcome: Ou
   all_voted and (outcome == :committed) == all_yes
 }
 
+// Some involved server has durably voted no, so the attempt can never commit.
+spec fn has_no(servers: Map<Text, Server>, attempt: Attempt) -> Bool {
+  any name in attempt.servers {
+    vote_on_disk(servers, name, attempt) is some(vote) and vote is not :yes(_)
+  }
+}
+
+spec fn may_be_told(
+  servers: Map<Text, Server>,
+  name: Text,
+  attempt: Attempt,
+  outcome: Outcome,
+) -> Bool {
+  is_outcome(servers, attempt, outcome)
+    or (outcome == :aborted
+      and has_no(servers, attempt)
+      and vote_on_disk(servers, name, attempt) is some(:yes(_)))
+}
+
 spec fn keeps_votes(before: Map<Text, Server>, after: Map<Text, Server>) -> Bool {
   every name, server in before {
     every attempt, vote in server.disk.votes { vote_on_disk(after, name, attempt) == vote }
@@ -128,10 +147,16 @@ pub spec fn is_true_report(servers: Map<Text, Server>, report: Report) -> Bool {
     and every name in report.attempt.servers { report.votes.has(name) }
 }
 
-spec fn is_true_message(servers: Map<Text, Server>, from: Node, message: Message) -> Bool {
+spec fn is_true_message(
+  servers: Map<Text, Server>,
+  from: Node,
+  to: Node,
+  message: Message,
+) -> Bool {
   match message {
     :vote(attempt, vote) => from is :server(name) and vote_on_disk(servers, name, attempt) == vote
-    :decide(attempt, outcome) => is_outcome(servers, attempt, outcome)
+    :decide(attempt, outcome) =>
+      to is :server(name) and may_be_told(servers, name, attempt, outcome)
     :prepare(_, _) | :force(_) | :stalled(_) => true
   }
 }
@@ -217,7 +242,7 @@ pub fn Cluster.deliver(edit self, packet: Int) -> List<Job> {
 
 // All that the cluster's claims say of a message in the network.
 spec fn may_arrive(cluster: Cluster, from: Node, to: Node, message: Message) -> Bool {
-  is_true_message(cluster.servers, from, message)
+  is_true_message(cluster.servers, from, to, message)
     and is_genuine_message(cluster.requests, to, message)
     and asks_in_turn(cluster.servers, message)
 }
@@ -230,7 +255,9 @@ fn Cluster.deliver_to_server(edit self, name: Text, from: Node, message: Message
   // Votes never change, so what was true before this step still is.
   proof truths_last(old @servers, @servers)
   proof turns_last(old @servers, @servers)
-  prove every _, sent in @traffic.packets { is_true_message(@servers, sent.from, sent.message) }
+  prove every _, sent in @traffic.packets {
+    is_true_message(@servers, sent.from, sent.to, sent.message)
+  }
 
   // So is all that's new.
   prove every effect in effects {
@@ -269,7 +296,7 @@ fn Cluster.deliver_to_recovery(edit self, from: Node, message: Message) -> List<
   prove every attempt, _ in @recovery.tallies { is_in_turn(@servers, attempt) }
   prove every effect in effects { is_genuine_effect(@requests, effect) }
   prove every effect in effects {
-    if effect is :send(_, reply) { is_true_message(@servers, :recovery, reply) }
+    if effect is :send(to, reply) { is_true_message(@servers, :recovery, to, reply) }
   }
 
   @traffic.post(:recovery, effects)
@@ -286,9 +313,12 @@ pub fn Cluster.wake(edit self, node: Node, timer: Timer) -> List<Job> {
 
   // As in `deliver`, what was true still is, and so is all that's new.
   prove keeps_votes(old @servers, @servers)
-  prove every _, sent in @traffic.packets { is_true_message(@servers, sent.from, sent.message) }
+  prove every _, sent in @traffic.packets {
+    is_true_message(@servers, sent.from, sent.to, sent.message)
+  }
+
   prove every effect in effects {
-    if effect is :send(_, message) { is_true_message(@servers, node, message) }
+    if effect is :send(to, message) { is_true_message(@servers, node, to, message) }
   }
 
   prove every effect in effects { is_genuine_effect(@requests, effect) }
@@ -318,7 +348,10 @@ pub fn Cluster.restart(edit self, node: Node) -> List<Job> {
   // As in `deliver`, what was true still is.
   proof truths_last(old @servers, @servers)
   proof turns_last(old @servers, @servers)
-  prove every _, sent in @traffic.packets { is_true_message(@servers, sent.from, sent.message) }
+  prove every _, sent in @traffic.packets {
+    is_true_message(@servers, sent.from, sent.to, sent.message)
+  }
+
   prove every effect in effects { effect is :start(_) }
   @traffic.post(node, effects)
 }

@@ -54,15 +54,20 @@ pub fn Counter.receive(edit self, from: Node, message: Message) -> List<Effect> 
 
   claim keeps_others(old @open, @open, protocol.subject(message).request)
 
-  // It only announces an attempt of its own.
+  // It only announces an attempt of its own, or frees the locks of one that's refused.
   claim every effect in result {
     effect is :start(_)
+      or (message is :vote(attempt, _)
+        and (old @open).has(attempt)
+        and @open.get(attempt) is some(open)
+        and tally.is_release(effect, attempt, open.votes))
       or (result.first() is some(:report(report))
         and (old @open).has(report.attempt)
         and tally.is_announcement(effect, report))
   }
 
-  // It counts each vote, and the last one brings the announcement.
+  // It counts each vote, and the last one brings the announcement. A no doesn't wait for that to
+  // free the locks.
   claim if from is :server(server) and message is :vote(attempt, vote) {
     if (old @open).get(attempt) is some(open) {
       if every name in attempt.servers { name == server or open.votes.has(name) } {
@@ -72,6 +77,13 @@ pub fn Counter.receive(edit self, from: Node, message: Message) -> List<Effect> 
       } else {
         @open.has(attempt)
           and @open[attempt].votes.get(server) == vote
+          and tally.tells_the_yeses(
+            result,
+            attempt,
+            @open[attempt].votes,
+            server,
+            tally.is_refused(attempt, open.votes),
+          )
           and every name, _ in open.votes { @open[attempt].votes.has(name) }
       }
     }
@@ -80,8 +92,10 @@ pub fn Counter.receive(edit self, from: Node, message: Message) -> List<Effect> 
   :server(server) = from else return []
   :vote(attempt, vote) = message else return []
   edit open = @open.get(attempt) else return []
+  was_refused = tally.is_refused(attempt, open.votes)
   open.votes[server] = vote
-  outcome = tally.outcome(attempt, open.votes) else return []
+  outcome = tally.outcome(attempt, open.votes)
+    else return tally.release(attempt, open.votes, server, was_refused)
 
   Open { parts, votes } = @open.swap_remove(attempt) else panic("the attempt was just found")
   report = Report { attempt, outcome, votes }

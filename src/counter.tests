@@ -70,3 +70,29 @@ test "a restarted counter remembers nothing" {
   counter.restart()
   expect counter.hear(1, :yes([])).is_empty()
 }
+
+test "a no frees each yes at once, but the report and the retry wait for every vote" {
+  no = each(Vote.busy("oak"), Vote.mismatched([]), Vote.forced)
+  servers: List<Text> = ["a", "b", "c", "d", "e", "f"]
+  attempt = Attempt { request: "order", number: 1, servers }
+  abort = Message.decide(attempt, :aborted)
+  yes = Message.vote(attempt, :yes([]))
+  var counter = Counter.new(3)
+  _ = counter.submit(Request {
+    name: "order",
+    parts: Map.of(servers, name => (name, reading("oak"))),
+  })
+
+  expect counter.receive(:server("a"), yes).is_empty()
+  expect counter.receive(:server("b"), yes).is_empty()
+  expect counter.receive(:server("c"), :vote(attempt, no))
+    == [:send(:server("a"), abort), :send(:server("b"), abort)]
+  expect counter.receive(:server("d"), :vote(attempt, no)).is_empty()
+  expect counter.receive(:server("e"), yes) == [:send(:server("e"), abort)]
+  expect counter.open.keys() == [attempt]
+
+  effects = counter.receive(:server("f"), yes)
+  expect effects[0] is :report(report) and report.votes.size == 6
+  expect effects.has(:send(:server("c"), abort))
+  expect counter.open.is_empty() == (no is not :busy(_))
+}

@@ -203,3 +203,85 @@ test "a board that's only being read is compared" with scenarios {
     """
   expect_in_yard(orders, CommandResult { stdout })
 }
+
+test "a counter frees a refused order's board while a server is down" with scenarios {
+  orders = """
+    crash offcuts at 0
+    request table from north at 0
+      compare boards/oak free
+      write boards/oak table
+      compare queue/saw running
+      write offcuts/oak 600mm
+    request shelf from south at 100
+      compare boards/oak free
+      write boards/oak shelf
+    restart offcuts at 1000
+    """
+  stdout = """
+          0 ms  offcuts crashes
+          0 ms  north sends table to boards, queue, offcuts
+        100 ms  south sends shelf to boards
+        112 ms  south: shelf committed
+                  boards: yes
+       1000 ms  offcuts restarts
+       1014 ms  recovery: table aborted
+                  boards: yes
+                  queue: no, saw is - (expected running)
+                  offcuts: no, forced
+       1030 ms  north: table aborted
+                  boards: yes
+                  queue: no, saw is - (expected running)
+                  offcuts: no, forced
+
+    Requests
+      table  aborted    queue: no, saw is - (expected running); offcuts: no, forced
+      shelf  committed
+
+    Cells
+      boards/elm  sold
+      boards/oak  shelf
+
+    """
+  expect_in_yard(orders, CommandResult { stdout })
+}
+
+test "the locks stay while every vote so far is a yes" with scenarios {
+  orders = """
+    set queue/saw running
+    attempts 1
+    crash offcuts at 0
+    request table from north at 0
+      compare boards/oak free
+      write boards/oak table
+      compare queue/saw running
+      write offcuts/oak 600mm
+    request shelf from south at 300
+      compare boards/oak free
+      write boards/oak shelf
+    stop at 500
+    """
+  stdout = """
+          0 ms  offcuts crashes
+          0 ms  north sends table to boards, queue, offcuts
+        300 ms  south sends shelf to boards
+        312 ms  south: shelf aborted
+                  boards: no, oak is locked
+
+    Stopped at 500 ms.
+
+    Requests
+      table  undecided  boards: yes; queue: yes; offcuts: no vote yet
+      shelf  aborted    boards: no, oak is locked
+
+    Servers still waiting for an outcome
+      boards  table
+      queue   table
+
+    Cells
+      boards/elm  sold
+      boards/oak  free
+      queue/saw   running
+
+    """
+  expect_in_yard(orders, CommandResult { exit_code: 1, stdout })
+}

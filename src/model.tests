@@ -4,7 +4,7 @@
 import random
 import ./cluster { Cluster, Packet }
 import ./generate
-import ./protocol { Attempt, Report, Request, Vote }
+import ./protocol { Attempt, Node, Report, Request, Vote }
 import ./scenario { Scenario }
 import ./server_model { ServerModel }
 import ./simulation { Ending, Happening }
@@ -23,6 +23,7 @@ type Model {
   reports: Map<Attempt, Report> = Map(),
   committed: Set<Text> = Set(),
   told_votes: Map<(Text, Attempt), Vote> = Map(),
+  heard_votes: Map<(Node, Attempt), Map<Text, Vote>> = Map(),  // By a counter or recovery, ever.
   fates: Map<Text, Text> = Map(),  // What's printed for each request at the end.
   is_settled: Bool = false,
   was_stopped: Bool = false,
@@ -56,6 +57,9 @@ fn Model.observe(edit self, now: Int, happening: Happening) {
     :delivered(packet) => {
       @check_packet(now, packet)
       if packet.to is :server(name) { @servers[name].receive(now, packet.message) }
+      if packet.from is :server(name) and packet.message is :vote(attempt, vote) {
+        @heard_votes.get_or_insert((packet.to, attempt), Map())[name] = vote
+      }
     }
     :lost(packet) | :unheard(packet) => @check_packet(now, packet)
     :crashed(:recovery) | :restarted(_) | :turned_away(_, _) => {}
@@ -88,13 +92,22 @@ fn Model.check_packet(edit self, now: Int, packet: Packet) {
     @servers[name].check_vote(now, attempt, vote)
     expect @told_votes.get_or_insert((name, attempt), vote) == vote
   }
+
+  // Ahead of the report, only a yes is told anything, and only by a node that has heard a no.
+  if packet.to is :server(name) and packet.message is :decide(attempt, outcome) {
+    if not @reports.has(attempt) {
+      heard = @heard_votes[(packet.from, attempt)]
+      expect outcome == :aborted and heard[name] is :yes(_)
+      expect heard.any((_, vote) => vote is not :yes(_))
+    }
+  }
 }
 
 fn Model.write(edit self, server: Text, key: Text, value: Text?) {
   if value is some(text) { @cells[(server, key)] = text } else { @cells.swap_remove((server, key)) }
 }
 
-// No lock is released before the first report, so the reports give an order for the commits.
+// No commit releases a lock before its first report, so the reports give an order for the commits.
 fn Model.hear(edit self, now: Int, report: Report) {
   if @reports.put(report.attempt, report) is some(earlier) {
     expect report == earlier
@@ -127,7 +140,12 @@ fn Model.compare_with_disks(self, now: Int, cluster: Cluster) {
     for key, value in server.disk.cells { cells[(name, key)] = value }
     for attempt, vote in server.disk.votes {
       if server.disk.outcomes.get(attempt) is some(outcome) {
-        expect @reports[attempt].outcome == outcome
+        if @reports.get(attempt) is some(report) {
+          expect report.outcome == outcome
+        } else {
+          expect outcome == :aborted and vote is :yes(_)
+          expect refusers(cluster, attempt).size > 0
+        }
       }
 
       report = @reports.get(attempt) else continue
@@ -211,6 +229,13 @@ fn Model.has_every_yes(self, request: Text, cluster: Cluster) -> Bool {
   }
 
   false
+}
+
+// The involved servers that have a no on disk.
+fn refusers(cluster: Cluster, attempt: Attempt) -> List<Text> {
+  attempt.servers.filter(name => {
+    cluster.servers[name].disk.votes.get(attempt) is some(vote) and vote is not :yes(_)
+  })
 }
 
 fn titled(title: Text, rows: List<Text>) -> List<Text> {

@@ -12,6 +12,61 @@ pub fn outcome(attempt: Attempt, votes: Map<Text, Vote>) -> Outcome? {
   if attempt.servers.all(server => votes[server] is :yes(_)) { :committed } else { :aborted }
 }
 
+// Some involved server has voted no, so the attempt can't commit, whatever the others say.
+pub fn is_refused(attempt: Attempt, votes: Map<Text, Vote>) -> Bool {
+  claim result
+    == any server in attempt.servers { votes.get(server) is some(vote) and vote is not :yes(_) }
+
+  attempt.servers.any(server => votes.get(server) is some(:mismatched(_) | :busy(_) | :forced))
+}
+
+// The effect tells a server that voted yes of an abort, on the strength of a no among these votes.
+pub spec fn is_release(effect: Effect, attempt: Attempt, votes: Map<Text, Vote>) -> Bool {
+  effect is :send(:server(server), :decide(told, :aborted))
+    and told == attempt
+    and votes.get(server) is some(:yes(_))
+    and is_refused(attempt, votes)
+}
+
+// Once there's a no, each server that voted yes is told: all of them on the first no, and after
+// that, the one that has just been heard from.
+pub spec fn tells_the_yeses(
+  effects: [Effect],
+  attempt: Attempt,
+  votes: Map<Text, Vote>,
+  sender: Text,
+  was_refused: Bool,
+) -> Bool {
+  not is_refused(attempt, votes) or every server in attempt.servers {
+    if votes.get(server) is some(:yes(_)) and (server == sender or not was_refused) {
+      effects.has(:send(:server(server), :decide(attempt, :aborted)))
+    }
+  }
+}
+
+// Frees a refused attempt's locks while votes are missing, on hearing from `sender`. `was_refused`
+// says whether there was a no before that. A server that voted no isn't told, since it locks
+// nothing, and its asking is what brings the report if a counter or the recovery node crashes.
+pub fn release(
+  attempt: Attempt,
+  votes: Map<Text, Vote>,
+  sender: Text,
+  was_refused: Bool,
+) -> List<Effect> {
+  claim every effect in result { is_release(effect, attempt, votes) }
+  claim tells_the_yeses(result, attempt, votes, sender, was_refused)
+
+  var effects = List<Effect>()
+  if not is_refused(attempt, votes) { return effects }
+  for server in attempt.servers {
+    if (server == sender or not was_refused) and votes.get(server) is some(:yes(_)) {
+      effects.push(:send(:server(server), :decide(attempt, :aborted)))
+    }
+  }
+
+  effects
+}
+
 // The effect reports this outcome, or sends it.
 pub spec fn is_announcement(effect: Effect, report: Report) -> Bool {
   match effect {
