@@ -285,3 +285,46 @@ test "the locks stay while every vote so far is a yes" with scenarios {
     """
   expect_in_yard(orders, CommandResult { exit_code: 1, stdout })
 }
+
+test "recovery frees a refused order's board, and still reports it after a restart" with scenarios {
+  orders = """
+    crash offcuts at 0
+    request table from north at 0
+      compare boards/oak free
+      write boards/oak table
+      compare queue/saw running
+      write offcuts/oak 600mm
+    crash north at 1
+    request shelf from south at 200
+      compare boards/oak free
+      write boards/oak shelf
+    crash recovery at 300
+    restart recovery at 310
+    restart offcuts at 1000
+    """
+  stdout = """
+          0 ms  offcuts crashes
+          0 ms  north sends table to boards, queue, offcuts
+          1 ms  north crashes
+        200 ms  south sends shelf to boards
+        212 ms  south: shelf committed
+                  boards: yes
+        300 ms  recovery crashes
+        310 ms  recovery restarts
+       1000 ms  offcuts restarts
+       1014 ms  recovery: table aborted
+                  boards: yes
+                  queue: no, saw is - (expected running)
+                  offcuts: no, forced
+
+    Requests
+      table  aborted    queue: no, saw is - (expected running); offcuts: no, forced
+      shelf  committed
+
+    Cells
+      boards/elm  sold
+      boards/oak  shelf
+
+    """
+  expect_in_yard(orders, CommandResult { stdout })
+}

@@ -24,6 +24,7 @@ type Model {
   committed: Set<Text> = Set(),
   told_votes: Map<(Text, Attempt), Vote> = Map(),
   heard_votes: Map<(Node, Attempt), Map<Text, Vote>> = Map(),  // By a counter or recovery, ever.
+  refusals: Map<Attempt, List<Text>> = Map(),  // Who has a no on disk at the end.
   fates: Map<Text, Text> = Map(),  // What's printed for each request at the end.
   is_settled: Bool = false,
   was_stopped: Bool = false,
@@ -249,6 +250,12 @@ fn audit_any(text: Str, seed: u64) -> Model {
   ending = simulation.run(plan, seed, (now, happening) => model.observe(now, happening))
   model.compare_with_disks(ending.stopped_at else Int.max_value(), ending.cluster)
   model.compare_with_summary(plan, ending)
+  for _, server in ending.cluster.servers {
+    for attempt, _ in server.disk.votes {
+      model.refusals[attempt] = refusers(ending.cluster, attempt)
+    }
+  }
+
   model.was_stopped = ending.stopped_at is not none
   for name, fate in model.fates {
     expect (fate == "committed") == model.has_every_yes(name, ending.cluster)
@@ -258,10 +265,15 @@ fn audit_any(text: Str, seed: u64) -> Model {
   model
 }
 
-// Plays a scenario whose faults all pass, so that it has to settle too.
+// Plays a scenario whose faults all pass, so that it has to settle too, and report every attempt
+// that got a vote.
 fn audit(text: Str, seed: u64) -> Model {
   model = audit_any(text, seed)
   expect model.is_settled and not model.was_stopped
+  for _, server in model.servers {
+    for attempt, _ in server.ballots { expect model.reports.has(attempt) }
+  }
+
   model
 }
 
@@ -409,6 +421,33 @@ test "a server that stays down holds up only the requests that involve it" (seed
       expect ballot.outcome is not none or attempt.servers.has("b")
     }
   }
+}
+
+// Counts the yeses that had to be freed without the dead server's vote.
+fn audit_refusals(dead: Str, seed: u64) -> Int {
+  model = audit_death(dead, seed)
+  var freed = 0
+  for attempt, refusing in model.refusals {
+    if refusing.all(name => name == dead) { continue }
+    for name in attempt.servers {
+      ballot = model.servers[name].ballots.get(attempt) else continue
+      if name == dead or refusing.has(name) { continue }
+      expect ballot.outcome == :aborted
+      if not model.reports.has(attempt) { freed += 1 }
+    }
+  }
+
+  freed
+}
+
+test "a refused attempt keeps nothing locked, whichever other server stays down" (seed: u64) {
+  _ = audit_refusals(nodes[Int(seed % 3)], seed)
+}
+
+test "the deaths reach attempts that are freed and never reported" {
+  var freed = 0
+  for seed in 0..40 { freed += audit_refusals("b", u64(seed)) }
+  expect freed >= 5
 }
 
 test "without the recovery node, a live counter still decides its requests" (seed: u64) {

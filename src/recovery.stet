@@ -32,11 +32,16 @@ pub fn Recovery.new() -> Recovery { Recovery {} }
 pub fn Recovery.receive(edit self, from: Node, message: Message) -> List<Effect> {
   claim every effect in result { is_about(@tallies, effect) }
 
-  // It takes over an attempt as soon as a server has stalled, and tells a late one the outcome.
-  claim if from is :server(_) and message is :stalled(attempt) {
+  // It takes over an attempt as soon as a server has stalled, and tells a late one the outcome. A
+  // server whose yes it holds needn't wait for the missing votes if there's a no.
+  claim if from is :server(server) and message is :stalled(attempt) {
     if (old @tallies).get(attempt) is some(votes) {
       if tally.outcome(attempt, votes) is some(outcome) {
         result.has(:send(from, :decide(attempt, outcome)))
+      } else if votes.get(server) is some(:yes(_)) and tally.is_refused(attempt, votes) {
+        result.has(:send(from, :decide(attempt, :aborted)))
+      } else {
+        result.is_empty()
       }
     } else {
       @tallies.has(attempt) and forces_missing(result, attempt, Map())
@@ -51,6 +56,20 @@ pub fn Recovery.receive(edit self, from: Node, message: Message) -> List<Effect>
         and if tally.outcome(attempt, votes) is some(outcome) {
           tally.tells_everyone(result, Report { attempt, outcome, votes })
         }
+    }
+  }
+
+  // A no doesn't wait for that to free the locks.
+  claim if from is :server(server) and message is :vote(attempt, _) {
+    if (old @tallies).get(attempt) is some(before)
+        and tally.outcome(attempt, @tallies[attempt]) is none {
+      tally.tells_the_yeses(
+        result,
+        attempt,
+        @tallies[attempt],
+        server,
+        tally.is_refused(attempt, before),
+      )
     }
   }
 
@@ -83,7 +102,7 @@ pub fn Recovery.restart(edit self) {
 
 fn Recovery.take_over(edit self, server: Text, attempt: Attempt) -> List<Effect> {
   if @tallies.get(attempt) is some(votes) {
-    outcome = tally.outcome(attempt, votes) else return []
+    outcome = tally.outcome(attempt, votes) else return tally.release_one(attempt, votes, server)
     return [:send(:server(server), :decide(attempt, outcome))]
   }
 
@@ -93,9 +112,15 @@ fn Recovery.take_over(edit self, server: Text, attempt: Attempt) -> List<Effect>
 
 fn Recovery.count(edit self, server: Text, attempt: Attempt, vote: Vote) -> List<Effect> {
   edit votes = @tallies.get(attempt) else return []
-  if votes.has(server) { return [] }
+  if votes.has(server) {
+    is_reported = tally.outcome(attempt, votes) is not none
+    return if is_reported { [] } else { tally.release_one(attempt, votes, server) }
+  }
+
+  was_refused = tally.is_refused(attempt, votes)
   votes[server] = vote
-  outcome = tally.outcome(attempt, votes) else return []
+  outcome =
+    tally.outcome(attempt, votes) else return tally.release(attempt, votes, server, was_refused)
   tally.announce(Report { attempt, outcome, votes })
 }
 

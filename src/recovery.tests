@@ -40,3 +40,26 @@ test "after a crash it starts over" {
   expect recovery.receive(queue, :vote(order, :yes([]))).is_empty()
   expect recovery.receive(queue, :stalled(order)) == first
 }
+
+test "with a no in hand, it answers a yes each time, and keeps the no waiting for the report" {
+  no = each(Vote.busy("oak"), Vote.mismatched([]), Vote.forced)
+  saws = Node.server("saws")
+  offcuts = Node.server("offcuts")
+  wide = Attempt { ..order, servers: ["boards", "queue", "saws", "offcuts"] }
+  abort = Message.decide(wide, :aborted)
+  var recovery = Recovery.new()
+  _ = recovery.receive(boards, :stalled(wide))
+  expect recovery.receive(boards, :vote(wide, :yes([]))).is_empty()
+  expect recovery.receive(queue, :vote(wide, no)) == [:send(boards, abort)]
+  expect recovery.receive(saws, :stalled(wide)).is_empty()  // Its vote could be a no.
+  for _ in 0..2 {
+    expect recovery.receive(saws, :vote(wide, :yes([]))) == [:send(saws, abort)]
+    expect recovery.receive(boards, :stalled(wide)) == [:send(boards, abort)]
+    expect recovery.receive(queue, :vote(wide, no)).is_empty()
+    expect recovery.receive(queue, :stalled(wide)).is_empty()
+  }
+
+  effects = recovery.receive(offcuts, :vote(wide, :yes([])))
+  expect effects[0] is :report(report) and report.votes.size == 4
+  expect effects.has(:send(queue, abort))
+}

@@ -44,9 +44,8 @@ pub spec fn tells_the_yeses(
   }
 }
 
-// Frees a refused attempt's locks while votes are missing, on hearing from `sender`. `was_refused`
-// says whether there was a no before that. A server that voted no isn't told, since it locks
-// nothing, and its asking is what brings the report if a counter or the recovery node crashes.
+// Frees a refused attempt's locks while votes are missing, on a vote from `sender`. `was_refused`
+// says whether there was a no before that.
 pub fn release(
   attempt: Attempt,
   votes: Map<Text, Vote>,
@@ -56,15 +55,23 @@ pub fn release(
   claim every effect in result { is_release(effect, attempt, votes) }
   claim tells_the_yeses(result, attempt, votes, sender, was_refused)
 
+  if was_refused { return release_one(attempt, votes, sender) }
   var effects = List<Effect>()
   if not is_refused(attempt, votes) { return effects }
   for server in attempt.servers {
-    if (server == sender or not was_refused) and votes.get(server) is some(:yes(_)) {
+    if votes.get(server) is some(:yes(_)) {
       effects.push(:send(:server(server), :decide(attempt, :aborted)))
     }
   }
 
   effects
+}
+
+// Frees one server's locks, if the attempt is refused. A server that voted no isn't told, since it
+// locks nothing, and its asking is what brings the report if a counter or recovery crashes.
+pub fn release_one(attempt: Attempt, votes: Map<Text, Vote>, server: Text) -> List<Effect> {
+  if votes.get(server) is not some(:yes(_)) or not is_refused(attempt, votes) { return [] }
+  [:send(:server(server), :decide(attempt, :aborted))]
 }
 
 // The effect reports this outcome, or sends it.
