@@ -328,3 +328,80 @@ test "recovery frees a refused order's board, and still reports it after a resta
     """
   expect_in_yard(orders, CommandResult { stdout })
 }
+
+test "a server that misses the abort asks recovery until it hears" with scenarios {
+  orders = """
+    crash offcuts at 0
+    request table from north at 0
+      compare boards/oak free
+      write boards/oak table
+      compare queue/saw running
+      write offcuts/oak 600mm
+    drop north to boards from 10 until 500
+    drop recovery to boards from 140 until 240
+    request shelf from south at 300
+      compare boards/oak free
+      write boards/oak shelf
+    stop at 500
+    """
+  stdout = """
+          0 ms  offcuts crashes
+          0 ms  north sends table to boards, queue, offcuts
+        300 ms  south sends shelf to boards
+        312 ms  south: shelf committed
+                  boards: yes
+
+    Stopped at 500 ms.
+
+    Requests
+      table  aborted    queue: no, saw is - (expected running); offcuts: no vote yet
+      shelf  committed
+
+    Servers still waiting for an outcome
+      queue  table
+
+    Cells
+      boards/elm  sold
+      boards/oak  shelf
+
+    """
+  expect_in_yard(orders, CommandResult { exit_code: 1, stdout })
+}
+
+test "a yes that arrives after the no is freed too" with scenarios {
+  orders = """
+    crash offcuts at 0
+    request table from north at 0
+      compare boards/oak free
+      write boards/oak table
+      compare queue/saw running
+      write offcuts/oak 600mm
+    delay north to boards by 10 from 0 until 1
+    request shelf from south at 50
+      compare boards/oak free
+      write boards/oak shelf
+    stop at 100
+    """
+  stdout = """
+          0 ms  offcuts crashes
+          0 ms  north sends table to boards, queue, offcuts
+         50 ms  south sends shelf to boards
+         62 ms  south: shelf committed
+                  boards: yes
+
+    Stopped at 100 ms.
+
+    Requests
+      table  aborted    queue: no, saw is - (expected running); offcuts: no vote yet
+      shelf  committed
+
+    Servers still waiting for an outcome
+      queue  table
+
+    Cells
+      boards/elm  sold
+      boards/oak  shelf
+
+    """
+  expect_in_yard(orders, CommandResult { exit_code: 1, stdout })
+}

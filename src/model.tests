@@ -184,6 +184,7 @@ fn Model.fate(self, request: Text, cluster: Cluster) -> Text {
     if vote is some(given) { cast.push(given) }
   }
 
+  if cast.any(vote => vote is :mismatched(_) | :forced) { return "aborted {refusals.join("; ")}" }
   if cast.size < latest.servers.size or (@tasks.has(request) and not @is_final(latest, cast)) {
     return "undecided {votes.join("; ")}"
   }
@@ -277,12 +278,22 @@ fn audit(text: Str, seed: u64) -> Model {
   model
 }
 
+// The fates are the same, except that a vote which an abort was missing may have come in since.
+fn is_borne_out(early: Str, late: Str) -> Bool {
+  if not early.contains("no vote yet") { return early == late }
+  before = (early.strip_prefix("aborted ") else return false).split_text("; ").list()
+  after = (late.strip_prefix("aborted ") else return false).split_text("; ").list()
+  was_missing = before.filter_map(entry => entry.strip_suffix(": no vote yet"))
+  before.filter(entry => not was_missing.has(entry.cut(':').0))
+    == after.filter(entry => not was_missing.has(entry.cut(':').0))
+}
+
 // Stops a run early. A fate that it prints as final has to be the one that the whole run gives.
 fn audit_stop(text: Str, seed: u64, whole: Model, stop_at: Int) -> Model {
   stopped = audit_any("{text}\nstop at {stop_at}", seed)
   for name, _ in stopped.requests {
     fate = stopped.fates[name]
-    expect fate.starts_with("undecided") or fate == whole.fates[name]
+    expect fate.starts_with("undecided") or is_borne_out(fate, whole.fates[name])
   }
 
   if stopped.is_settled and stopped.requests.size == whole.requests.size {

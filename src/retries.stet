@@ -2,7 +2,7 @@
 // attempt is made only once every earlier one has aborted for nothing but locks.
 part of cluster
 
-spec fn has_final_no(servers: Map<Text, Server>, attempt: Attempt) -> Bool {
+pub spec fn has_final_no(servers: Map<Text, Server>, attempt: Attempt) -> Bool {
   any name in attempt.servers {
     vote_on_disk(servers, name, attempt) is some(:mismatched(_) | :forced)
   }

@@ -1,6 +1,6 @@
 // How a run left each request and each cell.
 import unicode
-import ./cluster { Cluster, are_on_disk, is_outcome, is_true_report, vote_on_disk }
+import ./cluster { Cluster, are_on_disk, has_final_no, is_outcome, is_true_report, vote_on_disk }
 import ./protocol { Attempt, Report, Vote }
 import ./scenario { Scenario }
 import ./simulation { Ending }
@@ -9,6 +9,7 @@ import ./timeline { attempt_name, vote_text }
 
 pub type Fate =
   | decided(Report)
+  | refused(Attempt)  // A vote is missing, but a failed comparison or a forced no has ended it.
   | undecided(Attempt)
   | unheard  // No server has a vote on it, and no counter is sending it.
 
@@ -45,11 +46,14 @@ pub fn fates(scenario: Scenario, cluster: Cluster) -> Map<Text, Fate> {
   by_request
 }
 
-// An outcome is the one that the disks give, and no attempt with every yes on disk goes without.
+// An outcome is the one that the disks give, and no attempt goes without one if it has every yes on
+// disk, or a failed comparison or a forced no on any.
 spec fn is_true_fate(cluster: Cluster, fate: Fate) -> Bool {
   match fate {
     :decided(report) => is_true_report(cluster.servers, report)
+    :refused(attempt) => has_final_no(cluster.servers, attempt)
     :undecided(attempt) => not is_outcome(cluster.servers, attempt, :committed)
+      and not has_final_no(cluster.servers, attempt)
     :unheard => true
   }
 }
@@ -67,8 +71,12 @@ fn fate_on_disk(cluster: Cluster, attempt: Attempt) -> Fate {
     if cluster.servers[name].disk.votes.get(attempt) is some(vote) { votes[name] = vote }
   }
 
-  outcome = tally.outcome(attempt, votes) else return :undecided(attempt)
-  :decided(Report { attempt, outcome, votes })
+  if tally.outcome(attempt, votes) is some(outcome) {
+    return :decided(Report { attempt, outcome, votes })
+  }
+
+  is_ended = attempt.servers.any(name => votes.get(name) is some(:mismatched(_) | :forced))
+  if is_ended { :refused(attempt) } else { :undecided(attempt) }
 }
 
 // Each request's last attempt that a counter, a server or the network holds.
@@ -112,19 +120,23 @@ pub fn summarize(scenario: Scenario, ending: Ending) -> Summary {
 
 fn request_row(cluster: Cluster, name: Text, fate: Fate) -> List<Text> {
   match fate {
-    :decided(report) => [name, report.outcome.name, refusals(report)]
-    :undecided(attempt) => [name, "undecided", votes_on_disk(cluster, attempt)]
+    :decided(report) => [name, report.outcome.name, refusals(cluster, report.attempt)]
+    :refused(attempt) => [name, "aborted", refusals(cluster, attempt)]
+    :undecided(attempt) => [name, "undecided", votes_on_disk(cluster, attempt, attempt.servers)]
     :unheard => [name, "not done", "it reached no server's disk"]
   }
 }
 
-fn refusals(report: Report) -> Text {
-  servers = report.attempt.servers.filter(server => report.votes[server] is not :yes(_))
-  servers.map(server => "{server}: {vote_text(report.votes[server])}").join("; ")
+// Each no, and each missing vote.
+fn refusals(cluster: Cluster, attempt: Attempt) -> Text {
+  servers = attempt.servers.filter(
+    server => cluster.servers[server].disk.votes.get(attempt) is not some(:yes(_))
+  )
+  votes_on_disk(cluster, attempt, servers)
 }
 
-fn votes_on_disk(cluster: Cluster, attempt: Attempt) -> Text {
-  votes = attempt.servers.map(server => {
+fn votes_on_disk(cluster: Cluster, attempt: Attempt, servers: [Text]) -> Text {
+  votes = servers.map(server => {
     vote = cluster.servers[server].disk.votes.get(attempt) else return "{server}: no vote yet"
     "{server}: {vote_text(vote)}"
   })

@@ -65,6 +65,32 @@ test "an abort isn't the end while the counter may still try again" {
   expect summary_after(no_retry).is_settled
 }
 
+// Offcuts comes first in the request, and is down.
+const without_offcuts = """
+  server offcuts
+  crash offcuts at 0
+  stop at 300
+  request b from north at 11
+    write offcuts/ash 600mm
+
+  """
+
+fn row_without_offcuts(lines: Str) -> Text {
+  summary = summary_after(without_offcuts + lines)
+  expect not summary.is_settled
+  row = summary.text.lines().first_where(line => line.starts_with("  b  ")) else "missing"
+  row.words().list().join(" ")
+}
+
+test "a failed comparison or a forced no is an abort though a vote is missing, but a lock isn't" {
+  expect row_without_offcuts("read boards/oak\ncompare queue/saw running")
+    == "b aborted offcuts: no vote yet; boards: no, oak is locked; queue: no, saw is - (expected running)"
+  expect row_without_offcuts("read boards/ash\nread queue/2\ndrop north to queue from 11 until 300")
+    == "b aborted offcuts: no vote yet; queue: no, forced"
+  expect row_without_offcuts("read boards/oak\nwrite queue/2 ash\nattempts {each(1, 2)}")
+    == "b undecided offcuts: no vote yet; boards: no, oak is locked; queue: yes"
+}
+
 expect summary_after("loss 100").text.starts_with("\nStopped at 60010 ms.\n")
 
 test "a server that's down when its request commits is shown as waiting" {
