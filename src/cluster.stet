@@ -6,6 +6,7 @@ import ./counter { AttemptLimit, Counter }
 import ./protocol { Attempt, Effect, Message, Node, Outcome, Part, Report, Request, Timer, Vote }
 import ./recovery { Recovery }
 import ./server { Server, is_applied, is_true_vote, names_the_failures }
+import ./tally
 
 pub data Packet { from: Node, to: Node, message: Message }
 pub data Announcement { from: Node, report: Report }
@@ -176,6 +177,27 @@ proof fn truths_last(before: Map<Text, Server>, after: Map<Text, Server>) {
   }
 }
 
+proof fn a_held_no_is_on_disk(servers: Map<Text, Server>) {
+  claim every attempt: Attempt {
+    every votes: Map<Text, Vote> {
+      if are_on_disk(servers, attempt, votes) and tally.is_refused(attempt, votes) {
+        has_no(servers, attempt)
+      }
+    }
+  }
+}
+
+// A server that has a yes on disk keeps that part's locks until it makes the writes, unless some
+// involved server has a no on disk.
+pub proof fn only_a_no_frees_the_boards(cluster: Cluster, name: Text, attempt: Attempt) {
+  require vote_on_disk(cluster.servers, name, attempt) is some(:yes(_))
+  claim has_carried_out(cluster, name, attempt)
+    or has_no(cluster.servers, attempt)
+    or (cluster.servers[name].disk.undecided.get(attempt) is some(locked)
+      and part_for(cluster.requests, attempt, name) is some(own)
+      and identical(locked, own))
+}
+
 // `stock` has each server's opening cells.
 pub fn Cluster.new(
   stock: Map<Text, Map<Text, Text>>,
@@ -275,6 +297,13 @@ fn Cluster.deliver_to_counter(edit self, name: Text, from: Node, message: Messag
   prove if effects.first() is some(:report(report)) { is_true_report(@servers, report) }
   prove every effect in effects { is_genuine_effect(@requests, effect) }
 
+  prove every attempt, open in @counters[name].open { are_on_disk(@servers, attempt, open.votes) }
+  prove every effect in effects {
+    if effect is :send(to, reply) { is_true_message(@servers, :counter(name), to, reply) }
+  } by {
+    a_held_no_is_on_disk(@servers)
+  }
+
   // A new attempt follows the abort that it has just reported.
   prove if effects.first() is some(:report(report)) and @counters[name].would_retry(report) {
     may_be_retried(@servers, report.attempt)
@@ -297,6 +326,8 @@ fn Cluster.deliver_to_recovery(edit self, from: Node, message: Message) -> List<
   prove every effect in effects { is_genuine_effect(@requests, effect) }
   prove every effect in effects {
     if effect is :send(to, reply) { is_true_message(@servers, :recovery, to, reply) }
+  } by {
+    a_held_no_is_on_disk(@servers)
   }
 
   @traffic.post(:recovery, effects)

@@ -331,6 +331,12 @@ fn Server.judge(self, part: Part) -> Vote {
     counts_find_the_holders(self, part, key)
   }
 
+  prove every key: Text {
+    (count_of(@locks.writers, key) > 0) == is_about_to_change(@disk, @drafts, key)
+  } by {
+    counts_find_the_holders(self, part, key)
+  }
+
   // A failed comparison comes first, since a no for a lock invites another try.
   mismatches = failed_comparisons(@disk.cells, @locks, part)
   if not mismatches.is_empty() { return :mismatched(mismatches) }
@@ -341,6 +347,8 @@ fn Server.judge(self, part: Part) -> Vote {
 proof fn counts_find_the_holders(server: Server, asked: Part, key: Text) {
   claim is_contested(server.locks, asked, key)
     == is_locked_against(server.disk, server.drafts, asked, key)
+  claim (count_of(server.locks.writers, key) > 0)
+    == is_about_to_change(server.disk, server.drafts, key)
 
   prove (count_of(server.locks.readers, key) > 0)
     == ((any _, part in server.disk.undecided { looks_at(part, key) })

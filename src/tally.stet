@@ -74,11 +74,12 @@ pub fn release_one(attempt: Attempt, votes: Map<Text, Vote>, server: Text) -> Li
   [:send(:server(server), :decide(attempt, :aborted))]
 }
 
-// The effect reports this outcome, or sends it.
+// The effect reports this outcome, or sends it to a server.
 pub spec fn is_announcement(effect: Effect, report: Report) -> Bool {
   match effect {
     :report(given) => identical(given, report)
-    :send(_, :decide(attempt, decided)) => attempt == report.attempt and decided == report.outcome
+    :send(:server(_), :decide(attempt, decided)) =>
+      attempt == report.attempt and decided == report.outcome
     else => false
   }
 }
