@@ -325,12 +325,14 @@ fn Server.judge(self, part: Part) -> Vote {
   claim result is :mismatched(_) or (result is :busy(_)) == is_locked_out(@disk, @drafts, part)
   claim if result is :busy(key) { is_locked_against(@disk, @drafts, part, key) }
 
+  // The counts stand for the attempts that hold the locks.
   prove every key: Text {
     is_contested(@locks, part, key) == is_locked_against(@disk, @drafts, part, key)
   } by {
     counts_find_the_holders(self, part, key)
   }
 
+  // So the comparisons that are skipped are just those on a cell that may be about to change.
   prove every key: Text {
     (count_of(@locks.writers, key) > 0) == is_about_to_change(@disk, @drafts, key)
   } by {

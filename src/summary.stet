@@ -31,8 +31,6 @@ pub fn fates(scenario: Scenario, cluster: Cluster) -> Map<Text, Fate> {
 
   // An abort isn't the end of a request whose counter has yet to hear of it, and try again.
   for _, counter in cluster.counters {
-    invariant every _, known in by_request { is_true_fate(cluster, known) }
-
     for attempt, _ in counter.open {
       invariant every _, known in by_request { is_true_fate(cluster, known) }
 
