@@ -16,6 +16,11 @@ play 150000 'print "request r" i " from c at 0\nwrite a/" i " 1"'
 play 150000 'print "request r" i " from c at 0\nread a/saw\nwrite a/" i " 1"'
 play 1 'print "attempts 1\nrequest r" i " from c at 0\nwrite a/saw " i'
 
+# They're all refused while a third server is down, and a later one finds its board free.
+play 1 'if (i == 0) print "server b d\nattempts 1\ncrash d at 0\nrestart d at 25";
+  if (i == 0) print "request r from c at 20\nwrite a/0 1";
+  print "request r" i " from c at 0\nwrite a/" i " 1\ncompare b/saw on\nwrite d/" i " 1"'
+
 # Each has a counter of its own, or faults of its own on the one link.
 play 150000 'print "counter c" i "\nrequest r" i " from c" i " at " i "\nwrite a/" i " 1"'
 play 150000 't = 100 * i; print "request r" i " from c at " t "\nwrite a/saw " i;
