@@ -1,15 +1,22 @@
 # Notes
 
 ## Open questions
-None.
+- Should an entry be allowed to begin with `#`? The ticket doesn't rule it out, so
+  `append queue/saw a,#5` is accepted. But a word that begins with `#` starts a comment, so
+  `take queue/saw #5` is a plain `take`, which removes the front entry.
 
 ## Rules that must always hold
+`add`, `subtract`, `append` and `take` are *changes*. All that's said here of a write is true of a
+change, and all that's said of a failed comparison is true of a failed change or `at least` or
+`at most`.
+
 1. A request commits exactly when every involved server has durably voted yes. It never goes
    through on some servers and not on others, and nobody is told an outcome that isn't so.
 2. A forced no never becomes a yes when the delayed request arrives, nor by another attempt at that
    request. No vote on disk ever changes.
 3. One failed comparison leaves every board and queue entry unchanged.
-4. No board is claimed twice: what a request compared or read stays as it was until it's decided.
+4. No board is claimed twice: what a request compared, read or means to change stays as it was until
+   it's decided.
 5. No request is carried out twice, however often it's sent or tried.
 6. A dead counter leaves no board locked, once the servers and the recovery node can talk.
 7. A server frees a request's boards without its writes only if some involved server has a no on
@@ -18,8 +25,27 @@ None.
    one that voted no, whoever else is down.
 9. Every failed comparison that's reported was true of a cell that no undecided attempt was about to
    write, and a vote on a part leaves out no such failure.
+10. A committed request makes each change exactly once, just as its yes said, whatever crashes or is
+    lost or repeated. An aborted one makes none.
+11. No length or count is ever overdrawn, however many counters subtract at once.
+12. No queue entry is lost, reordered or given to two requests.
 
 ## Other rules
+- An amount is a whole number from 0 to 999999999, with no sign or leading zero, and then an
+  optional unit of letters a to z. A missing cell counts as zero in the line's unit. A line with an
+  amount fails on any other cell that doesn't hold an amount with exactly that unit.
+- `add` and `subtract` always leave an amount in the cell, even `0mm`, and even if it was missing.
+- A queue's entries are joined by commas, front first, and may repeat. A missing cell is an empty
+  queue, and taking the last entry removes the cell. `append` and `take` fail on a value with an
+  empty entry or an entry `-`. Any other value is a queue, even `sold` or `600mm`.
+- A line with a malformed amount, entries or entry is bad input. The entry of a `take` has no comma.
+- A request's comparison and read of a cell see it as it was before that request's change.
+- A retry works everything out afresh. Changes need no extra messages or time.
+- A yes gives its reads, and then its changes in the request's order, which come true only on a
+  commit. An append's place is that of its first entry, with the front as 1. A no gives its failed
+  comparisons in the request's order, and then its failed changes, even for the same cell.
+- A committed row of "Requests" gives its changes, by server in the request's order, and leaves out
+  servers with none.
 - A vote takes 2 ms to reach the disk, and a crash in that time loses it, with its locks.
 - A counter or the recovery node asks a silent server again after a timeout of four times the
   highest latency, plus 10 ms. The rate is fixed, for each request that waits. So 1,000 generated
@@ -59,6 +85,7 @@ None.
 - Restarting a node that's up crashes it first. Scripted events at the same time happen in the
   file's order, and before any message or timer of that time. Overlapping delays on a link add up.
 - Each request needs its own name and at least one line, and may compare, read and write each cell
-  only once. If a setting such as `loss` is given twice, the last one holds for the whole run.
+  only once. `at least` or `at most` is its one comparison of a cell, and a change is its one write.
+- If a setting such as `loss` is given twice, the last one holds for the whole run.
 - A line ends with LF or CR LF. Any other line break, such as a lone CR, is refused, even in a
   comment.
