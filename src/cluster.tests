@@ -9,7 +9,7 @@ fn yard_with_order(expected_board: Str) -> Cluster {
   stock["queue"] = Map()
   var cluster = Cluster.new(stock, Set.of<Text>(["north"]), 1)
   var board = Part {}, slot = Part {}
-  board.compares["oak"] = expected_board
+  board.compares["oak"] = :equal(expected_board)
   board.writes["oak"] = "claimed"
   slot.writes["1"] = "oak"
   parts = Map.of_pairs<Text, Part>([("boards", board), ("queue", slot)])

@@ -405,3 +405,39 @@ test "a yes that arrives after the no is freed too" with scenarios {
     """
   expect_in_yard(orders, CommandResult { exit_code: 1, stdout })
 }
+
+fn expect_in_empty_yard(orders: Str, expected: CommandResult) {
+  nodes = "server boards offcuts queue\ncounter north south east"
+  with_tool(() => {
+    expect run_command("run -", input: "{nodes}\n{orders}\n") == expected
+  })
+}
+
+test "a comparison may give a least or a most" with scenarios {
+  orders = """
+    set boards/oak 900mm
+    request fits from north at 0
+      compare boards/oak at least 900mm
+      compare boards/yew at most 0mm
+    request fails from south at 100
+      compare boards/oak at most 899mm
+      compare boards/yew at least 1
+    """
+  stdout = """
+          0 ms  north sends fits to boards
+         12 ms  north: fits committed
+                  boards: yes
+        100 ms  south sends fails to boards
+        112 ms  south: fails aborted
+                  boards: no, oak is 900mm (expected at most 899mm), yew is - (expected at least 1)
+
+    Requests
+      fits   committed
+      fails  aborted    boards: no, oak is 900mm (expected at most 899mm), yew is - (expected at least 1)
+
+    Cells
+      boards/oak  900mm
+
+    """
+  expect_in_empty_yard(orders, CommandResult { stdout })
+}

@@ -4,6 +4,7 @@
 import random
 import ./cluster { Cluster, Packet }
 import ./generate
+import ./line_model
 import ./protocol { Attempt, Node, Report, Request, Vote }
 import ./scenario { Scenario }
 import ./server_model { ServerModel }
@@ -125,7 +126,10 @@ fn Model.hear(edit self, now: Int, report: Report) {
 fn Model.commit(edit self, request: Request, report: Report) {
   expect @committed.add(request.name)
   for server, part in request.parts {
-    for key, expected in part.compares { expect @cells.get((server, key)) == expected }
+    for key, expected in part.compares {
+      expect line_model.passes(expected, @cells.get((server, key)))
+    }
+
     :yes(readings) = report.votes[server] else panic("a commit has only yes votes")
     expect readings.map(reading => reading.key) == part.reads.keys()
     for reading in readings { expect reading.value == @cells.get((server, reading.key)) }

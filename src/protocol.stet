@@ -1,4 +1,5 @@
 // What the nodes say to each other, and what they ask of the machine that they run on.
+import ./lines { Comparison }
 
 pub type Node = counter(Text) | server(Text) | recovery
 
@@ -7,7 +8,7 @@ pub type Value = Text?
 
 // The share of a request that falls to one server. Each key names a cell there, such as a board.
 pub data Part {
-  compares: Map<Text, Value> = Map(),
+  compares: Map<Text, Comparison> = Map(),
   reads: Set<Text> = Set(),
   writes: Map<Text, Value> = Map(),
 }
@@ -20,7 +21,7 @@ pub data Request { name: Text, parts: Map<Text, Part> } where not parts.is_empty
 pub data Attempt { request: Text, number: Int, servers: List<Text> }
 
 pub data Reading { key: Text, value: Value }
-pub data Mismatch { key: Text, expected: Value, found: Value }
+pub data Mismatch { key: Text, expected: Comparison, found: Value }
 
 pub type Vote =
   | yes(List<Reading>)

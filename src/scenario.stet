@@ -1,6 +1,8 @@
 // A scenario is a yard's nodes, its opening stock, its requests and the faults that befall them.
 // README.md describes the text.
+import ./amount { Amount }
 import ./counter { AttemptLimit }
+import ./lines { Comparison }
 import ./protocol { Node, Part, Request, Value }
 
 pub type Millis = Int where 0 <= it <= 0xffff_ffff
@@ -101,7 +103,11 @@ fn Parser.read_line(edit self, line: Str) {
     ["counter", _, ..] => for name in words[1..] { @add_counter(name) }
     ["set", cell, value] => @set(cell, value)
     ["request", name, "from", counter, "at", at] => @start_request(name, counter, at)
-    ["compare", cell, value] => @add_item(cell, :compare(value_of(value)))
+    ["compare", cell, value] => @add_item(cell, :compare(:equal(value_of(value))))
+    ["compare", cell, "at", "least", least] => @add_item(cell, :compare(:at_least(@amount(least))))
+    ["compare", cell, "at", "most", most] => @add_item(cell, :compare(:at_most(@amount(most))))
+    ["compare", _, "at", bound, ..] if bound is "least" | "most" =>
+      fail @invalid("expected 'compare SERVER/KEY at {bound} AMOUNT'")
     ["read", cell] => @add_item(cell, :fetch)
     ["write", cell, value] => @add_item(cell, :write(value_of(value)))
     ["crash", node, "at", at] => @add_event(at, :crash(@node(node)))
@@ -152,14 +158,14 @@ fn Parser.start_request(edit self, name: Str, counter: Str, at: Str) {
   @request = Unfinished { line_number: @line_number, name, counter, at: @millis(at) }
 }
 
-type Item = compare(Value) | fetch | write(Value)
+type Item = compare(Comparison) | fetch | write(Value)
 
 fn Parser.add_item(edit self, cell: Str, item: Item) {
   (server, key) = @cell(cell)
   edit request = @request else fail @invalid("this line has to follow a request")
   edit part = request.parts.get_or_insert(server, Part {})
   is_new = match item {
-    :compare(value) => part.compares.put(key, value) is none
+    :compare(comparison) => part.compares.put(key, comparison) is none
     :fetch => part.reads.add(key)
     :write(value) => part.writes.put(key, value) is none
   }
@@ -210,6 +216,10 @@ fn Parser.find_node(self, name: Str) -> Node? {
 
 fn Parser.node(self, name: Str) -> Node {
   @find_node(name) else fail @invalid("there's no node named '{name}'")
+}
+
+fn Parser.amount(self, word: Str) -> Amount {
+  amount.parse(word) else fail @invalid("expected an amount such as 12 or 600mm, and not '{word}'")
 }
 
 fn Parser.millis(self, word: Str) -> Millis {

@@ -8,6 +8,8 @@ const everything = """
 
   request a from north at 7
     compare boards/oak free
+    compare boards/ash at least 600mm
+    compare boards/elm at most 0
     read queue/1
     write boards/oak -
   crash north at 8
@@ -23,7 +25,9 @@ const everything = """
 
 test "every kind of line" {
   var board = Part {}, slot = Part {}
-  board.compares["oak"] = "free"
+  board.compares["oak"] = :equal("free")
+  board.compares["ash"] = :at_least(Amount { number: 600, unit: "mm" })
+  board.compares["elm"] = :at_most(Amount { number: 0, unit: "" })
   board.writes["oak"] = none
   slot.reads.add("1")
   parts = Map.of_pairs<Text, Part>([("boards", board), ("queue", slot)])
@@ -80,6 +84,21 @@ expect problem_in("loss 101") == "3: expected a percentage from 0 to 100, and no
 expect problem_in("attempts 0") == "3: expected a count of 1 or more, and not '0'"
 expect problem_in("latency 9 to 1") == "3: the lower latency has to come first"
 expect problem_in("drop north to queue from 5 until 5") == "3: the fault has to end after it begins"
+
+expect problem_in(opening + "compare boards/oak at") == "none"
+
+expect problem_in(opening + "compare boards/oak at noon")
+  == "5: expected 'compare SERVER/KEY VALUE'"
+
+expect problem_in(opening + "compare boards/oak at most 6 mm")
+  == "5: expected 'compare SERVER/KEY at most AMOUNT'"
+
+expect problem_in(opening + "compare boards/oak at {each("least", "most")} 07")
+  == "5: expected an amount such as 12 or 600mm, and not '07'"
+
+expect problem_in(
+  opening + "compare boards/oak at least 1\ncompare boards/oak {each("at most 2", "1")}"
+) == "6: the request already has such a line for 'boards/oak'"
 
 test "damaged text is read or refused, and never panics" (position: u16, new_byte: u8?) {
   var input = copy everything.bytes

@@ -81,7 +81,7 @@ pub spec fn keeps_votes(before: Disk, after: Disk) -> Bool {
 }
 
 pub spec fn comparisons_hold(cells: Map<Text, Text>, part: Part) -> Bool {
-  every key, expected in part.compares { cells.get(key) == expected }
+  every key, expected in part.compares { expected.passes(cells.get(key)) }
 }
 
 // There's one reading for each cell that the part reads, and it's what that cell holds.
@@ -97,7 +97,7 @@ spec fn are_mismatches(cells: Map<Text, Text>, part: Part, mismatches: [Mismatch
     part.compares.has(it.key)
       and it.expected == part.compares[it.key]
       and it.found == cells.get(it.key)
-      and it.found != it.expected
+      and not it.expected.passes(it.found)
   }
 }
 
@@ -107,7 +107,7 @@ pub spec fn names_the_failures(server: Server, part: Part, vote: Vote) -> Bool {
   every key, expected in part.compares {
     is_named = vote is :mismatched(failed) and any it in failed { it.key == key }
     is_named
-      == (server.disk.cells.get(key) != expected
+      == (not expected.passes(server.disk.cells.get(key))
         and not is_about_to_change(server.disk, server.drafts, key))
   }
 }
@@ -373,14 +373,14 @@ fn failed_comparisons(cells: Map<Text, Text>, locks: Locks, part: Part) -> List<
   claim are_mismatches(cells, part, result)
   claim every key, expected in part.compares {
     (any it in result { it.key == key })
-      == (cells.get(key) != expected and count_of(locks.writers, key) <= 0)
+      == (not expected.passes(cells.get(key)) and count_of(locks.writers, key) <= 0)
   }
 
   var mismatches = List<Mismatch>()
   for key, expected in part.compares {
     if locks.has_writer(key) { continue }  // Its value may be about to change.
-    found: Value = cells.get(key)
-    if found != expected { mismatches.push(Mismatch { key, expected, found }) }
+    found = cells.get(key)
+    if not expected.passes(found) { mismatches.push(Mismatch { key, expected, found }) }
   }
 
   mismatches

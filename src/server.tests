@@ -5,7 +5,7 @@ fn stocked() -> Server { Server.new(Map.of_pairs([("oak", "free"), ("ash", "sold
 
 fn claiming(key: Str, owner: Str) -> Part {
   var part = Part {}
-  part.compares[key] = "free"
+  part.compares[key] = :equal("free")
   part.writes[key] = owner
   part
 }
@@ -42,11 +42,11 @@ test "a yes changes nothing until it commits, and then only once" {
 
 test "every failed comparison is named" {
   var server = stocked(), part = claiming("ash", "ann")
-  part.compares["oak"] = none
-  part.compares["elm"] = none
+  part.compares["oak"] = :equal(none)
+  part.compares["elm"] = :equal(none)
   expect server.vote_on(:prepare(attempt_at("a"), part)) == :mismatched([
-    Mismatch { key: "ash", expected: "free", found: "sold" },
-    Mismatch { key: "oak", expected: none, found: "free" },
+    Mismatch { key: "ash", expected: :equal("free"), found: "sold" },
+    Mismatch { key: "oak", expected: :equal(none), found: "free" },
   ])
 }
 
@@ -99,17 +99,17 @@ test "a failed comparison comes before a lock, unless its cell is about to be wr
     _ = server.wake(Timer { wait: :disk, attempt: attempt_at("a") })
   }
 
-  part.compares["oak"] = each("free", "ann")
+  part.compares["oak"] = :equal(each("free", "ann"))
   expect server.vote_on(:prepare(attempt_at("b"), part)) == :busy("oak")
 
-  part.compares["ash"] = "free"
+  part.compares["ash"] = :equal("free")
   expect server.vote_on(:prepare(attempt_at("c"), part))
-    == :mismatched([Mismatch { key: "ash", expected: "free", found: "sold" }])
+    == :mismatched([Mismatch { key: "ash", expected: :equal("free"), found: "sold" }])
 }
 
 test "a cell that others only read is compared, even by a part that would write it" {
   var server = stocked()
   _ = server.vote_on(:prepare(attempt_at("a"), reading("ash")))
   expect server.vote_on(:prepare(attempt_at("b"), claiming("ash", "bob")))
-    == :mismatched([Mismatch { key: "ash", expected: "free", found: "sold" }])
+    == :mismatched([Mismatch { key: "ash", expected: :equal("free"), found: "sold" }])
 }

@@ -1,5 +1,6 @@
 // Works out what each server should have voted and written, from the messages that it was given
 // and the times of its crashes. It follows NOTES.md, and calls none of the nodes' rules.
+import ./line_model
 import ./protocol { Attempt, Message, Mismatch, Outcome, Part, Reading, Vote }
 import ./server { Disk }
 
@@ -62,7 +63,9 @@ fn ServerModel.votes_for(self, part: Part) -> List<Vote> {
   comparisons =
     part.compares.map((key, expected) => { Mismatch { key, expected, found: @cells.get(key) } })
 
-  failed = comparisons.filter(it => it.found != it.expected and not changing.has(it.key))
+  failed = comparisons.filter(
+    it => not line_model.passes(it.expected, it.found) and not changing.has(it.key)
+  )
   if not failed.is_empty() { return [:mismatched(failed)] }
   if not locked.is_empty() { return locked }
   [:yes(part.reads.map(key => Reading { key, value: @cells.get(key) }))]

@@ -1,5 +1,6 @@
 // Words for what happens in a run.
 import ./cluster { Announcement, Packet }
+import ./lines { Comparison }
 import ./protocol { Attempt, Message, Node, Value, Vote }
 import ./simulation { Happening }
 
@@ -28,8 +29,8 @@ pub fn vote_text(vote: Vote) -> Text {
   match vote {
     :yes(readings) => "yes" + readings.map(it => ", {it.key} is {value_text(it.value)}").join("")
     :mismatched(mismatches) => {
-      failures = mismatches.map(mismatch => {
-        "{mismatch.key} is {value_text(mismatch.found)} (expected {value_text(mismatch.expected)})"
+      failures = mismatches.map(it => {
+        "{it.key} is {value_text(it.found)} (expected {comparison_text(it.expected)})"
       })
 
       "no, {failures.join(", ")}"
@@ -41,6 +42,14 @@ pub fn vote_text(vote: Vote) -> Text {
 
 pub fn attempt_name(attempt: Attempt) -> Text {
   if attempt.number == 1 { attempt.request } else { "{attempt.request} (attempt {attempt.number})" }
+}
+
+fn comparison_text(comparison: Comparison) -> Text {
+  match comparison {
+    :equal(value) => value_text(value)
+    :at_least(least) => "at least {least.text()}"
+    :at_most(most) => "at most {most.text()}"
+  }
 }
 
 fn announcement_text(announcement: Announcement) -> Text {
