@@ -10,8 +10,8 @@ fn yard_with_order(expected_board: Str) -> Cluster {
   var cluster = Cluster.new(stock, Set.of<Text>(["north"]), 1)
   var board = Part {}, slot = Part {}
   board.compares["oak"] = :equal(expected_board)
-  board.writes["oak"] = "claimed"
-  slot.writes["1"] = "oak"
+  board.writes["oak"] = :put("claimed")
+  slot.writes["1"] = :put("oak")
   parts = Map.of_pairs<Text, Part>([("boards", board), ("queue", slot)])
   _ = cluster.submit("north", Request { name: "order", parts })
   cluster

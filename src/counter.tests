@@ -1,3 +1,5 @@
+import ./protocol { Findings }
+
 const boards = Node.server("boards")
 const queue = Node.server("queue")
 
@@ -18,7 +20,7 @@ fn order() -> Request {
 
 // Gives the counter a yes from boards and this vote from queue.
 fn Counter.hear(edit self, number: Int, vote: Vote) -> List<Effect> {
-  _ = @receive(boards, :vote(numbered(number), :yes([])))
+  _ = @receive(boards, :vote(numbered(number), :yes(Findings {})))
   @receive(queue, :vote(numbered(number), vote))
 }
 
@@ -30,7 +32,7 @@ test "each server gets its own part, and only the silent ones get it again" {
   to_queue = Effect.send(queue, :prepare(attempt, reading("next")))
   expect counter.submit(order()) == [to_boards, to_queue, :start(timer)]
   for _ in 0..2 {
-    expect counter.receive(boards, :vote(attempt, :yes([]))).is_empty()
+    expect counter.receive(boards, :vote(attempt, :yes(Findings {}))).is_empty()
   }
 
   expect counter.wake(timer) == [to_queue, :start(timer)]
@@ -39,7 +41,7 @@ test "each server gets its own part, and only the silent ones get it again" {
 test "the last yes commits" {
   var counter = Counter.new(3)
   _ = counter.submit(order())
-  effects = counter.hear(1, :yes([]))
+  effects = counter.hear(1, :yes(Findings {}))
   decision = Message.decide(numbered(1), :committed)
   expect effects[0] is :report(Report { outcome: :committed, .. })
   expect effects[1..] == [Effect.send(boards, decision), Effect.send(queue, decision)]
@@ -59,7 +61,7 @@ test "a lock is tried again, up to the limit, and old votes don't count" {
   _ = counter.submit(order())
   effects = counter.hear(1, :busy("next"))
   expect effects.last() == Effect.start(Timer { wait: :turn, attempt: numbered(2) })
-  expect counter.hear(1, :yes([])).is_empty()
+  expect counter.hear(1, :yes(Findings {})).is_empty()
   expect counter.hear(2, :busy("next"))[0] is :report(Report { outcome: :aborted, .. })
   expect counter.open.is_empty()
 }
@@ -68,7 +70,7 @@ test "a restarted counter remembers nothing" {
   var counter = Counter.new(3)
   _ = counter.submit(order())
   counter.restart()
-  expect counter.hear(1, :yes([])).is_empty()
+  expect counter.hear(1, :yes(Findings {})).is_empty()
 }
 
 test "a no frees each yes at once, but the report and the retry wait for every vote" {
@@ -76,7 +78,7 @@ test "a no frees each yes at once, but the report and the retry wait for every v
   servers: List<Text> = ["a", "b", "c", "d", "e", "f"]
   attempt = Attempt { request: "order", number: 1, servers }
   abort = Message.decide(attempt, :aborted)
-  yes = Message.vote(attempt, :yes([]))
+  yes = Message.vote(attempt, :yes(Findings {}))
   var counter = Counter.new(3)
   _ = counter.submit(Request {
     name: "order",

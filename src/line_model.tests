@@ -1,13 +1,32 @@
 // What each line makes of a cell, in the plainest way. It follows NOTES.md, and calls none of the
 // program's rules.
 import ./amount { Amount }
-import ./lines { Comparison }
+import ./lines { Change, Changed, Comparison, Write }
 
 pub fn passes(comparison: Comparison, cell: Text?) -> Bool {
   match comparison {
     :equal(expected) => cell == expected
     :at_least(least) => measure(cell, least) is some(held) and held >= least.number
     :at_most(most) => measure(cell, most) is some(held) and held <= most.number
+  }
+}
+
+// Returns none if the change fails.
+pub fn changed(change: Change, cell: Text?) -> Changed? {
+  match change {
+    :add(amount) | :subtract(amount) => {
+      held = try measure(cell, amount)
+      number = if change is :add(_) { held + amount.number } else { held - amount.number }
+      if number < 0 or number > 999_999_999 { return none }
+      Changed { value: "{number}{amount.unit}", receipt: :becomes(Amount { ..amount, number }) }
+    }
+  }
+}
+
+pub fn written(write: Write, cell: Text?) -> Text? {
+  match write {
+    :put(value) => value
+    :change(change) => (changed(change, cell) else panic("a change that fails was committed")).value
   }
 }
 

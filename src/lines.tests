@@ -16,3 +16,10 @@ test "each comparison agrees with the model" {
   comparison = each(Comparison.at_least(amount), Comparison.at_most(amount), Comparison.equal("5"))
   expect comparison.passes(cell) == line_model.passes(comparison, cell)
 }
+
+test "each sum and difference agrees with the model" {
+  cell = any_cell()
+  amount = any_amount()
+  change = each(Change.add(amount), Change.subtract(amount))
+  expect change.work_out(cell) == line_model.changed(change, cell)
+}

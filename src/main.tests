@@ -441,3 +441,94 @@ test "a comparison may give a least or a most" with scenarios {
     """
   expect_in_empty_yard(orders, CommandResult { stdout })
 }
+
+test "an amount has to have the line's unit, and stay in range" with scenarios {
+  orders = """
+    set boards/oak 900mm
+    set boards/ash 2m
+    set boards/elm sold
+    set offcuts/count 999999998
+    set offcuts/bin 07
+    request fits from north at 0
+      add offcuts/count 1
+      compare offcuts/count at most 999999998
+      compare boards/oak at least 900mm
+      compare boards/yew at most 0mm
+    request fails from south at 100
+      subtract boards/oak 1000mm
+      add boards/elm 5
+      compare boards/ash at least 1mm
+      compare boards/oak at least 1000mm
+      add offcuts/count 1
+      compare offcuts/bin at most 9
+      subtract queue/slots 1
+    """
+  stdout = """
+          0 ms  north sends fits to offcuts, boards
+         12 ms  north: fits committed
+                  offcuts: yes, count becomes 999999999
+                  boards: yes
+        100 ms  south sends fails to boards, offcuts, queue
+        112 ms  south: fails aborted
+                  boards: no, ash is 2m (expected at least 1mm), oak is 900mm (expected at least 1000mm), oak is 900mm (can't subtract 1000mm), elm is sold (can't add 5)
+                  offcuts: no, bin is 07 (expected at most 9), count is 999999999 (can't add 1)
+                  queue: no, slots is - (can't subtract 1)
+
+    Requests
+      fits   committed  offcuts: count becomes 999999999
+      fails  aborted    boards: no, ash is 2m (expected at least 1mm), oak is 900mm (expected at least 1000mm), oak is 900mm (can't subtract 1000mm), elm is sold (can't add 5); offcuts: no, bin is 07 (expected at most 9), count is 999999999 (can't add 1); queue: no, slots is - (can't subtract 1)
+
+    Cells
+      boards/ash     2m
+      boards/elm     sold
+      boards/oak     900mm
+      offcuts/bin    07
+      offcuts/count  999999999
+
+    """
+  expect_in_empty_yard(orders, CommandResult { stdout })
+}
+
+test "a change locks as a write does, and its failure comes before a lock" with scenarios {
+  orders = """
+    attempts 1
+    set boards/oak 500mm
+    set boards/ash 500mm
+    request stock from north at 0
+      add boards/oak 500mm
+      read boards/ash
+    request table from south at 1
+      subtract boards/oak 600mm
+    request shelf from east at 2
+      compare boards/oak at least 600mm
+      subtract boards/ash 600mm
+    request stool from south at 3
+      subtract boards/ash 100mm
+    """
+  stdout = """
+          0 ms  north sends stock to boards
+          1 ms  south sends table to boards
+          2 ms  east sends shelf to boards
+          3 ms  south sends stool to boards
+         12 ms  north: stock committed
+                  boards: yes, ash is 500mm, oak becomes 1000mm
+         13 ms  south: table aborted
+                  boards: no, oak is locked
+         14 ms  east: shelf aborted
+                  boards: no, ash is 500mm (can't subtract 600mm)
+         15 ms  south: stool aborted
+                  boards: no, ash is locked
+
+    Requests
+      stock  committed  boards: oak becomes 1000mm
+      table  aborted    boards: no, oak is locked
+      shelf  aborted    boards: no, ash is 500mm (can't subtract 600mm)
+      stool  aborted    boards: no, ash is locked
+
+    Cells
+      boards/ash  500mm
+      boards/oak  1000mm
+
+    """
+  expect_in_empty_yard(orders, CommandResult { stdout })
+}

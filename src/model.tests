@@ -5,12 +5,12 @@ import random
 import ./cluster { Cluster, Packet }
 import ./generate
 import ./line_model
-import ./protocol { Attempt, Node, Report, Request, Vote }
+import ./protocol { Attempt, Findings, KeyedReceipt, Node, Report, Request, Vote }
 import ./scenario { Scenario }
 import ./server_model { ServerModel }
 import ./simulation { Ending, Happening }
 import ./summary
-import ./timeline { attempt_name, vote_text }
+import ./timeline { attempt_name, receipt_text, vote_text }
 
 // A request that a live counter is working on.
 data Task { counter: Text, attempt: Attempt }
@@ -130,10 +130,21 @@ fn Model.commit(edit self, request: Request, report: Report) {
       expect line_model.passes(expected, @cells.get((server, key)))
     }
 
-    :yes(readings) = report.votes[server] else panic("a commit has only yes votes")
+    :yes(Findings { readings, receipts }) =
+      report.votes[server] else panic("a commit has only yes votes")
     expect readings.map(reading => reading.key) == part.reads.keys()
     for reading in readings { expect reading.value == @cells.get((server, reading.key)) }
-    for key, value in part.writes { @write(server, key, value) }
+
+    var expected_receipts = List<KeyedReceipt>()
+    for key, write in part.writes {
+      cell: Text? = @cells.get((server, key))
+      @write(server, key, line_model.written(write, cell))
+      if write is :change(change) and line_model.changed(change, cell) is some(changed) {
+        expected_receipts.push(KeyedReceipt { key, receipt: changed.receipt })
+      }
+    }
+
+    expect receipts == expected_receipts
   }
 }
 
@@ -156,7 +167,8 @@ fn Model.compare_with_disks(self, now: Int, cluster: Cluster) {
       report = @reports.get(attempt) else continue
       expect report.votes[name] == vote
       if report.outcome == :aborted or server.disk.outcomes.has(attempt) { continue }
-      for key, value in @requests[attempt.request].parts[name].writes {
+      for key, write in @requests[attempt.request].parts[name].writes {
+        value = line_model.written(write, cells.get((name, key)))
         if value is some(text) { cells[(name, key)] = text } else { cells.swap_remove((name, key)) }
       }
     }
@@ -179,13 +191,16 @@ fn Model.fate(self, request: Text, cluster: Cluster) -> Text {
 
   attempts = traces.filter(attempt => attempt.request == request)
   latest = attempts.max_by(it => it.number) else return "not done it reached no server's disk"
-  var votes = List<Text>(), refusals = List<Text>(), cast = List<Vote>()
+  var votes = List<Text>(), refusals = List<Text>(), changes = List<Text>(), cast = List<Vote>()
   for name in latest.servers {
     vote = cluster.servers[name].disk.votes.get(latest)
     words = "{name}: {vote.map(it => vote_text(it)) else "no vote yet"}"
     votes.push(words)
     if vote is not some(:yes(_)) { refusals.push(words) }
     if vote is some(given) { cast.push(given) }
+    if vote is some(:yes(findings)) and findings.receipts.size > 0 {
+      changes.push("{name}: {findings.receipts.map(receipt_text).join(", ")}")
+    }
   }
 
   if cast.any(vote => vote is :mismatched(_) | :forced) { return "aborted {refusals.join("; ")}" }
@@ -193,7 +208,8 @@ fn Model.fate(self, request: Text, cluster: Cluster) -> Text {
     return "undecided {votes.join("; ")}"
   }
 
-  if refusals.is_empty() { "committed" } else { "aborted {refusals.join("; ")}" }
+  if not refusals.is_empty() { return "aborted {refusals.join("; ")}" }
+  if changes.is_empty() { "committed" } else { "committed {changes.join("; ")}" }
 }
 
 // Checks every word of the summary, and what decides the exit code.
@@ -263,8 +279,8 @@ fn audit_any(text: Str, seed: u64) -> Model {
 
   model.was_stopped = ending.stopped_at is not none
   for name, fate in model.fates {
-    expect (fate == "committed") == model.has_every_yes(name, ending.cluster)
-    expect fate == "committed" or not model.committed.has(name)
+    expect fate.starts_with("committed") == model.has_every_yes(name, ending.cluster)
+    expect fate.starts_with("committed") or not model.committed.has(name)
   }
 
   model

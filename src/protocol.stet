@@ -1,5 +1,5 @@
 // What the nodes say to each other, and what they ask of the machine that they run on.
-import ./lines { Comparison }
+import ./lines { Change, Comparison, Receipt, Write }
 
 pub type Node = counter(Text) | server(Text) | recovery
 
@@ -10,7 +10,7 @@ pub type Value = Text?
 pub data Part {
   compares: Map<Text, Comparison> = Map(),
   reads: Set<Text> = Set(),
-  writes: Map<Text, Value> = Map(),
+  writes: Map<Text, Write> = Map(),
 }
 
 // Each server's part, by the server's name. No two requests may have the same name.
@@ -21,11 +21,18 @@ pub data Request { name: Text, parts: Map<Text, Part> } where not parts.is_empty
 pub data Attempt { request: Text, number: Int, servers: List<Text> }
 
 pub data Reading { key: Text, value: Value }
-pub data Mismatch { key: Text, expected: Comparison, found: Value }
+pub data KeyedReceipt { key: Text, receipt: Receipt }
+
+// What a yes has read, and what each of its changes will do if it commits.
+pub data Findings { readings: List<Reading> = [], receipts: List<KeyedReceipt> = [] }
+
+// A line that can fail.
+pub type Check = compare(Comparison) | change(Change)
+pub data Mismatch { key: Text, check: Check, found: Value }
 
 pub type Vote =
-  | yes(List<Reading>)
-  | mismatched(List<Mismatch>)  // No, because these comparisons failed.
+  | yes(Findings)
+  | mismatched(List<Mismatch>)  // No, because these comparisons or changes failed.
   | busy(Text)                  // No, because another request has locked this key.
   | forced                      // No, because the recovery node asked before the request came.
 

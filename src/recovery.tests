@@ -1,4 +1,4 @@
-import ./protocol { Outcome }
+import ./protocol { Findings, Outcome }
 
 const boards = Node.server("boards")
 const queue = Node.server("queue")
@@ -9,17 +9,17 @@ test "it keeps asking a silent server, and doesn't decide without it" {
   var recovery = Recovery.new()
   expect recovery.receive(boards, :stalled(order))
     == [:send(boards, :force(order)), :send(queue, :force(order)), :start(resend)]
-  expect recovery.receive(boards, :vote(order, :yes([]))).is_empty()
+  expect recovery.receive(boards, :vote(order, :yes(Findings {}))).is_empty()
   expect recovery.receive(boards, :stalled(order)).is_empty()
   expect recovery.wake(resend) == [:send(queue, :force(order)), :start(resend)]
 }
 
 test "it reports once, and repeats the outcome to a server that missed it" {
-  (vote, outcome) = each((Vote.yes([]), Outcome.committed), (Vote.forced, Outcome.aborted))
+  (vote, outcome) = each((Vote.yes(Findings {}), Outcome.committed), (Vote.forced, Outcome.aborted))
   var recovery = Recovery.new()
   _ = recovery.receive(boards, :stalled(order))
-  _ = recovery.receive(boards, :vote(order, :yes([])))
-  votes = Map.of_pairs<Text, Vote>([("boards", :yes([])), ("queue", vote)])
+  _ = recovery.receive(boards, :vote(order, :yes(Findings {})))
+  votes = Map.of_pairs<Text, Vote>([("boards", :yes(Findings {})), ("queue", vote)])
   decision = Message.decide(order, outcome)
   expect recovery.receive(queue, :vote(order, vote)) == [
     :report(Report { attempt: order, outcome, votes }),
@@ -35,9 +35,9 @@ test "it reports once, and repeats the outcome to a server that missed it" {
 test "after a crash it starts over" {
   var recovery = Recovery.new()
   first = recovery.receive(boards, :stalled(order))
-  _ = recovery.receive(boards, :vote(order, :yes([])))
+  _ = recovery.receive(boards, :vote(order, :yes(Findings {})))
   recovery.restart()
-  expect recovery.receive(queue, :vote(order, :yes([]))).is_empty()
+  expect recovery.receive(queue, :vote(order, :yes(Findings {}))).is_empty()
   expect recovery.receive(queue, :stalled(order)) == first
 }
 
@@ -49,17 +49,17 @@ test "with a no in hand, it answers a yes each time, and keeps the no waiting fo
   abort = Message.decide(wide, :aborted)
   var recovery = Recovery.new()
   _ = recovery.receive(boards, :stalled(wide))
-  expect recovery.receive(boards, :vote(wide, :yes([]))).is_empty()
+  expect recovery.receive(boards, :vote(wide, :yes(Findings {}))).is_empty()
   expect recovery.receive(queue, :vote(wide, no)) == [:send(boards, abort)]
   expect recovery.receive(saws, :stalled(wide)).is_empty()  // Its vote could be a no.
   for _ in 0..2 {
-    expect recovery.receive(saws, :vote(wide, :yes([]))) == [:send(saws, abort)]
+    expect recovery.receive(saws, :vote(wide, :yes(Findings {}))) == [:send(saws, abort)]
     expect recovery.receive(boards, :stalled(wide)) == [:send(boards, abort)]
     expect recovery.receive(queue, :vote(wide, no)).is_empty()
     expect recovery.receive(queue, :stalled(wide)).is_empty()
   }
 
-  effects = recovery.receive(offcuts, :vote(wide, :yes([])))
+  effects = recovery.receive(offcuts, :vote(wide, :yes(Findings {})))
   expect effects[0] is :report(report) and report.votes.size == 4
   expect effects.has(:send(queue, abort))
 }

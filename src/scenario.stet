@@ -2,7 +2,7 @@
 // README.md describes the text.
 import ./amount { Amount }
 import ./counter { AttemptLimit }
-import ./lines { Comparison }
+import ./lines { Change, Comparison, Write }
 import ./protocol { Node, Part, Request, Value }
 
 pub type Millis = Int where 0 <= it <= 0xffff_ffff
@@ -70,6 +70,8 @@ table usage(word: Str) -> Str? {
   "compare"   => "compare SERVER/KEY VALUE"
   "read"      => "read SERVER/KEY"
   "write"     => "write SERVER/KEY VALUE"
+  "add"       => "add SERVER/KEY AMOUNT"
+  "subtract"  => "subtract SERVER/KEY AMOUNT"
   "crash"     => "crash NODE at MS"
   "restart"   => "restart NODE at MS"
   "drop"      => "drop NODE to NODE from MS until MS"
@@ -97,7 +99,7 @@ fn Parser.read_line(edit self, line: Str) {
     }
   }
 
-  if first is not "compare" | "read" | "write" { @finish_request() }
+  if first is not "compare" | "read" | "write" | "add" | "subtract" { @finish_request() }
   match words[..] {
     ["server", _, ..] => for name in words[1..] { @add_server(name) }
     ["counter", _, ..] => for name in words[1..] { @add_counter(name) }
@@ -109,7 +111,9 @@ fn Parser.read_line(edit self, line: Str) {
     ["compare", _, "at", bound, ..] if bound is "least" | "most" =>
       fail @invalid("expected 'compare SERVER/KEY at {bound} AMOUNT'")
     ["read", cell] => @add_item(cell, :fetch)
-    ["write", cell, value] => @add_item(cell, :write(value_of(value)))
+    ["write", cell, value] => @add_item(cell, :write(:put(value_of(value))))
+    ["add", cell, more] => @add_change(cell, :add(@amount(more)))
+    ["subtract", cell, less] => @add_change(cell, :subtract(@amount(less)))
     ["crash", node, "at", at] => @add_event(at, :crash(@node(node)))
     ["restart", node, "at", at] => @add_event(at, :restart(@node(node)))
     ["drop", sender, "to", receiver, "from", from, "until", until] =>
@@ -158,7 +162,7 @@ fn Parser.start_request(edit self, name: Str, counter: Str, at: Str) {
   @request = Unfinished { line_number: @line_number, name, counter, at: @millis(at) }
 }
 
-type Item = compare(Comparison) | fetch | write(Value)
+type Item = compare(Comparison) | fetch | write(Write)
 
 fn Parser.add_item(edit self, cell: Str, item: Item) {
   (server, key) = @cell(cell)
@@ -167,12 +171,16 @@ fn Parser.add_item(edit self, cell: Str, item: Item) {
   is_new = match item {
     :compare(comparison) => part.compares.put(key, comparison) is none
     :fetch => part.reads.add(key)
-    :write(value) => part.writes.put(key, value) is none
+    :write(write) => part.writes.put(key, write) is none
   }
 
   if not is_new {
     fail @invalid("the request already has such a line for '{cell}'")
   }
+}
+
+fn Parser.add_change(edit self, cell: Str, change: Change) {
+  @add_item(cell, :write(:change(change)))
 }
 
 fn Parser.finish_request(edit self) {

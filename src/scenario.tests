@@ -12,6 +12,8 @@ const everything = """
     compare boards/elm at most 0
     read queue/1
     write boards/oak -
+    add boards/ash 5mm
+    subtract boards/yew 1
   crash north at 8
   restart recovery at 9
   delay north to queue by 400 from 1 until 2
@@ -28,7 +30,9 @@ test "every kind of line" {
   board.compares["oak"] = :equal("free")
   board.compares["ash"] = :at_least(Amount { number: 600, unit: "mm" })
   board.compares["elm"] = :at_most(Amount { number: 0, unit: "" })
-  board.writes["oak"] = none
+  board.writes["oak"] = :put(none)
+  board.writes["ash"] = :change(:add(Amount { number: 5, unit: "mm" }))
+  board.writes["yew"] = :change(:subtract(Amount { number: 1, unit: "" }))
   slot.reads.add("1")
   parts = Map.of_pairs<Text, Part>([("boards", board), ("queue", slot)])
 
@@ -99,6 +103,20 @@ expect problem_in(opening + "compare boards/oak at {each("least", "most")} 07")
 expect problem_in(
   opening + "compare boards/oak at least 1\ncompare boards/oak {each("at most 2", "1")}"
 ) == "6: the request already has such a line for 'boards/oak'"
+
+expect problem_in(opening + "add boards/ash") == "5: expected 'add SERVER/KEY AMOUNT'"
+
+expect problem_in(opening + "{each("add", "subtract")} boards/ash -1")
+  == "5: expected an amount such as 12 or 600mm, and not '-1'"
+
+test "a change is the request's one write of its cell" {
+  change = each("add boards/ash 1", "subtract boards/ash 1")
+  other = each("write boards/ash 1", "add boards/ash 2")
+  expect problem_in(opening + each("{change}\n{other}", "{other}\n{change}"))
+    == "6: the request already has such a line for 'boards/ash'"
+  expect problem_in(opening + "{change}\ncompare boards/ash 1\nread boards/ash") == "none"
+  expect problem_in(change) == "3: this line has to follow a request"
+}
 
 test "damaged text is read or refused, and never panics" (position: u16, new_byte: u8?) {
   var input = copy everything.bytes

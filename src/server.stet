@@ -1,7 +1,8 @@
 // A server's rules. It votes once on each attempt, and tells nobody until the vote is on disk.
 import ./locks { Locks, count_of, is_contested, looks_at }
 import ./protocol {
-  Attempt, Effect, Message, Mismatch, Node, Outcome, Part, Reading, Timer, Value, Vote,
+  Attempt, Effect, Findings, KeyedReceipt, Message, Mismatch, Node, Outcome, Part, Reading, Timer,
+  Vote,
 }
 
 // All that survives a crash.
@@ -41,12 +42,12 @@ pub type Server {
 
   // So is what it read, and it locks each cell that it read.
   claim every attempt, part in @disk.undecided {
-    if @disk.votes.get(attempt) is some(:yes(readings)) {
-      are_readings(@disk.cells, part, readings)
+    if @disk.votes.get(attempt) is some(:yes(findings)) {
+      are_readings(@disk.cells, part, findings.readings)
     }
   }
   claim every _, draft in @drafts {
-    if draft.vote is :yes(readings) { are_readings(@disk.cells, draft.locked, readings) }
+    if draft.vote is :yes(findings) { are_readings(@disk.cells, draft.locked, findings.readings) }
   }
 
   // No undecided attempt writes a cell that another compares, reads or writes.
@@ -91,13 +92,14 @@ pub spec fn are_readings(cells: Map<Text, Text>, part: Part, readings: [Reading]
   }
 }
 
-// Each is one of the part's comparisons, which has failed, with what its cell holds.
+// Each is one of the part's comparisons or changes, which has failed, with what its cell holds.
 spec fn are_mismatches(cells: Map<Text, Text>, part: Part, mismatches: [Mismatch]) -> Bool {
   every it in mismatches {
-    part.compares.has(it.key)
-      and it.expected == part.compares[it.key]
-      and it.found == cells.get(it.key)
-      and not it.expected.passes(it.found)
+    it.found == cells.get(it.key) and match it.check {
+      :compare(expected) => part.compares.get(it.key) == expected and not expected.passes(it.found)
+      :change(change) =>
+        part.writes.get(it.key) == :change(change) and change.work_out(it.found) is none
+    }
   }
 }
 
@@ -105,7 +107,8 @@ spec fn are_mismatches(cells: Map<Text, Text>, part: Part, mismatches: [Mismatch
 // about to change.
 pub spec fn names_the_failures(server: Server, part: Part, vote: Vote) -> Bool {
   every key, expected in part.compares {
-    is_named = vote is :mismatched(failed) and any it in failed { it.key == key }
+    is_named = vote is :mismatched(failed)
+      and any it in failed { it.key == key and it.check is :compare(_) }
     is_named
       == (not expected.passes(server.disk.cells.get(key))
         and not is_about_to_change(server.disk, server.drafts, key))
@@ -122,7 +125,7 @@ spec fn is_about_to_change(disk: Disk, drafts: Map<Attempt, Draft>, key: Text) -
 // What a vote on this part says about the cells is so.
 pub spec fn is_true_vote(cells: Map<Text, Text>, part: Part, vote: Vote) -> Bool {
   match vote {
-    :yes(readings) => comparisons_hold(cells, part) and are_readings(cells, part, readings)
+    :yes(findings) => comparisons_hold(cells, part) and are_readings(cells, part, findings.readings)
     :mismatched(failed) => not failed.is_empty() and are_mismatches(cells, part, failed)
     :busy(_) => true
     :forced => false
@@ -163,7 +166,12 @@ spec fn leaves_alone(writer: Part, other: Part) -> Bool {
 // Every write of the part has been made, and no other cell has changed.
 pub spec fn is_applied(part: Part, before: Map<Text, Text>, after: Map<Text, Text>) -> Bool {
   every key: Text {
-    after.get(key) == if part.writes.has(key) { part.writes[key] } else { before.get(key) }
+    after.get(key)
+      == if part.writes.has(key) {
+        part.writes[key].applied_to(before.get(key))
+      } else {
+        before.get(key)
+      }
   }
 }
 
@@ -339,11 +347,13 @@ fn Server.judge(self, part: Part) -> Vote {
     counts_find_the_holders(self, part, key)
   }
 
-  // A failed comparison comes first, since a no for a lock invites another try.
-  mismatches = failed_comparisons(@disk.cells, @locks, part)
+  // A failed comparison or change comes first, since a no for a lock invites another try.
+  (receipts, failed_changes) = try_changes(@disk.cells, @locks, part)
+  mismatches = failed_comparisons(@disk.cells, @locks, part) + failed_changes
   if not mismatches.is_empty() { return :mismatched(mismatches) }
   if @locks.contested_key(part) is some(key) { return :busy(key) }
-  :yes(part.reads.map(key => Reading { key, value: @disk.cells.get(key) }))
+  readings = part.reads.map(key => Reading { key, value: @disk.cells.get(key) })
+  :yes(Findings { readings, receipts })
 }
 
 proof fn counts_find_the_holders(server: Server, asked: Part, key: Text) {
@@ -380,10 +390,33 @@ fn failed_comparisons(cells: Map<Text, Text>, locks: Locks, part: Part) -> List<
   for key, expected in part.compares {
     if locks.has_writer(key) { continue }  // Its value may be about to change.
     found = cells.get(key)
-    if not expected.passes(found) { mismatches.push(Mismatch { key, expected, found }) }
+    if not expected.passes(found) {
+      mismatches.push(Mismatch { key, check: :compare(expected), found })
+    }
   }
 
   mismatches
+}
+
+// Returns a receipt for each change that can be made, and a mismatch for each that can't.
+fn try_changes(
+  cells: Map<Text, Text>,
+  locks: Locks,
+  part: Part,
+) -> (List<KeyedReceipt>, List<Mismatch>) {
+  var receipts = List<KeyedReceipt>(), mismatches = List<Mismatch>()
+  for key, write in part.writes {
+    :change(change) = write else continue
+    if locks.has_writer(key) { continue }  // Its value may be about to change.
+    found = cells.get(key)
+    if change.work_out(found) is some(changed) {
+      receipts.push(KeyedReceipt { key, receipt: changed.receipt })
+    } else {
+      mismatches.push(Mismatch { key, check: :change(change), found })
+    }
+  }
+
+  (receipts, mismatches)
 }
 
 fn Server.finish_write(edit self, attempt: Attempt) -> List<Effect> {
@@ -409,7 +442,8 @@ fn Server.settle(edit self, attempt: Attempt, outcome: Outcome) {
 fn apply_writes(edit cells: Map<Text, Text>, part: Part) {
   claim is_applied(part, old cells, cells)
 
-  for key, value in part.writes {
+  for key, write in part.writes {
+    value = write.applied_to(cells.get(key))
     if value is some(text) { cells[key] = text } else { cells.swap_remove(key) }
   }
 }

@@ -6,7 +6,7 @@ fn stocked() -> Server { Server.new(Map.of_pairs([("oak", "free"), ("ash", "sold
 fn claiming(key: Str, owner: Str) -> Part {
   var part = Part {}
   part.compares[key] = :equal("free")
-  part.writes[key] = owner
+  part.writes[key] = :put(owner)
   part
 }
 
@@ -26,16 +26,16 @@ fn Server.vote_on(edit self, message: Message) -> Vote? {
 test "a yes changes nothing until it commits, and then only once" {
   var server = stocked()
   first = attempt_at("first")
-  expect server.vote_on(:prepare(first, claiming("oak", "ann"))) == :yes([])
+  expect server.vote_on(:prepare(first, claiming("oak", "ann"))) == :yes(Findings {})
   expect server.disk.cells["oak"] == "free"
   _ = server.receive(north, :decide(first, :committed))
   expect server.disk.cells["oak"] == "ann"
 
   var removal = Part {}
-  removal.writes["oak"] = none
+  removal.writes["oak"] = :put(none)
   _ = server.vote_on(:prepare(attempt_at("second"), removal))
   _ = server.receive(north, :decide(attempt_at("second"), :committed))
-  expect server.vote_on(:prepare(first, claiming("oak", "ann"))) == :yes([])
+  expect server.vote_on(:prepare(first, claiming("oak", "ann"))) == :yes(Findings {})
   _ = server.receive(north, :decide(first, :committed))
   expect not server.disk.cells.has("oak")
 }
@@ -45,8 +45,8 @@ test "every failed comparison is named" {
   part.compares["oak"] = :equal(none)
   part.compares["elm"] = :equal(none)
   expect server.vote_on(:prepare(attempt_at("a"), part)) == :mismatched([
-    Mismatch { key: "ash", expected: :equal("free"), found: "sold" },
-    Mismatch { key: "oak", expected: :equal(none), found: "free" },
+    Mismatch { key: "ash", check: :compare(:equal("free")), found: "sold" },
+    Mismatch { key: "oak", check: :compare(:equal(none)), found: "free" },
   ])
 }
 
@@ -55,7 +55,7 @@ test "a forced no outlasts a crash and the delayed request" {
   expect server.vote_on(:force(attempt_at("a"))) == :forced
   _ = server.restart()
   expect server.vote_on(:prepare(attempt_at("a"), claiming("oak", "ann"))) == :forced
-  expect server.vote_on(:prepare(attempt_at("b"), claiming("oak", "bob"))) == :yes([])
+  expect server.vote_on(:prepare(attempt_at("b"), claiming("oak", "bob"))) == :yes(Findings {})
 }
 
 test "a vote isn't told before it's on disk, and a crash loses it" {
@@ -75,13 +75,13 @@ test "a yes keeps its lock through a crash, and asks for the outcome until it co
   wait = Timer { wait: :outcome, attempt }
   _ = server.vote_on(:prepare(attempt, claiming("oak", "ann")))
   expect server.restart() == [:start(wait)]
-  expect server.vote_on(:force(attempt)) == :yes([])
+  expect server.vote_on(:force(attempt)) == :yes(Findings {})
   expect server.vote_on(:prepare(attempt_at("b"), reading("oak"))) == :busy("oak")
   expect server.wake(wait) == [:send(:recovery, :stalled(attempt)), :start(wait)]
 
   _ = server.receive(:recovery, :decide(attempt, :aborted))
   expect server.wake(wait).is_empty()
-  expect server.vote_on(:prepare(attempt_at("c"), claiming("oak", "cy"))) == :yes([])
+  expect server.vote_on(:prepare(attempt_at("c"), claiming("oak", "cy"))) == :yes(Findings {})
 }
 
 test "readers share a cell, and keep a writer out even before their votes are on disk" {
@@ -89,7 +89,7 @@ test "readers share a cell, and keep a writer out even before their votes are on
   _ = server.receive(north, :prepare(attempt_at("a"), reading("oak")))
   expect server.vote_on(:prepare(attempt_at("b"), claiming("oak", "bob"))) == :busy("oak")
   expect server.vote_on(:prepare(attempt_at("c"), reading("oak")))
-    == :yes([Reading { key: "oak", value: "free" }])
+    == :yes(Findings { readings: [Reading { key: "oak", value: "free" }] })
 }
 
 test "a failed comparison comes before a lock, unless its cell is about to be written" {
@@ -104,12 +104,12 @@ test "a failed comparison comes before a lock, unless its cell is about to be wr
 
   part.compares["ash"] = :equal("free")
   expect server.vote_on(:prepare(attempt_at("c"), part))
-    == :mismatched([Mismatch { key: "ash", expected: :equal("free"), found: "sold" }])
+    == :mismatched([Mismatch { key: "ash", check: :compare(:equal("free")), found: "sold" }])
 }
 
 test "a cell that others only read is compared, even by a part that would write it" {
   var server = stocked()
   _ = server.vote_on(:prepare(attempt_at("a"), reading("ash")))
   expect server.vote_on(:prepare(attempt_at("b"), claiming("ash", "bob")))
-    == :mismatched([Mismatch { key: "ash", expected: :equal("free"), found: "sold" }])
+    == :mismatched([Mismatch { key: "ash", check: :compare(:equal("free")), found: "sold" }])
 }

@@ -1,7 +1,9 @@
 // Works out what each server should have voted and written, from the messages that it was given
 // and the times of its crashes. It follows NOTES.md, and calls none of the nodes' rules.
 import ./line_model
-import ./protocol { Attempt, Message, Mismatch, Outcome, Part, Reading, Vote }
+import ./protocol {
+  Attempt, Findings, KeyedReceipt, Message, Mismatch, Outcome, Part, Reading, Vote,
+}
 import ./server { Disk }
 
 const disk_ms = 2
@@ -60,15 +62,27 @@ fn ServerModel.votes_for(self, part: Part) -> List<Vote> {
     }
   }
 
-  comparisons =
-    part.compares.map((key, expected) => { Mismatch { key, expected, found: @cells.get(key) } })
+  var failed = List<Mismatch>(), receipts = List<KeyedReceipt>()
+  for key, expected in part.compares {
+    if not line_model.passes(expected, @cells.get(key)) {
+      failed.push(Mismatch { key, check: :compare(expected), found: @cells.get(key) })
+    }
+  }
 
-  failed = comparisons.filter(
-    it => not line_model.passes(it.expected, it.found) and not changing.has(it.key)
-  )
+  for key, write in part.writes {
+    :change(change) = write else continue
+    if line_model.changed(change, @cells.get(key)) is some(changed) {
+      receipts.push(KeyedReceipt { key, receipt: changed.receipt })
+    } else {
+      failed.push(Mismatch { key, check: :change(change), found: @cells.get(key) })
+    }
+  }
+
+  failed.retain(it => not changing.has(it.key))
   if not failed.is_empty() { return [:mismatched(failed)] }
   if not locked.is_empty() { return locked }
-  [:yes(part.reads.map(key => Reading { key, value: @cells.get(key) }))]
+  readings = part.reads.map(key => Reading { key, value: @cells.get(key) })
+  [:yes(Findings { readings, receipts })]
 }
 
 fn keys_of(part: Part) -> Set<Text> {
@@ -84,7 +98,8 @@ fn ServerModel.decide(edit self, attempt: Attempt, outcome: Outcome) {
 
   ballot.outcome = outcome
   if outcome == :aborted { return }
-  for key, value in ballot.part.writes {
+  for key, write in ballot.part.writes {
+    value = line_model.written(write, @cells.get(key))
     if value is some(text) { @cells[key] = text } else { @cells.swap_remove(key) }
   }
 }

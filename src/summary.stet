@@ -5,7 +5,7 @@ import ./protocol { Attempt, Report, Vote }
 import ./scenario { Scenario }
 import ./simulation { Ending }
 import ./tally
-import ./timeline { attempt_name, vote_text }
+import ./timeline { attempt_name, receipt_text, vote_text }
 
 pub type Fate =
   | decided(Report)
@@ -118,11 +118,27 @@ pub fn summarize(scenario: Scenario, ending: Ending) -> Summary {
 
 fn request_row(cluster: Cluster, name: Text, fate: Fate) -> List<Text> {
   match fate {
-    :decided(report) => [name, report.outcome.name, refusals(cluster, report.attempt)]
-    :refused(attempt) => [name, "aborted", refusals(cluster, attempt)]
+    :decided(report) if report.outcome == :committed => [name, "committed", changes(report)]
+    :decided(Report { attempt, .. }) | :refused(attempt) => [
+      name,
+      "aborted",
+      refusals(cluster, attempt),
+    ]
     :undecided(attempt) => [name, "undecided", votes_on_disk(cluster, attempt, attempt.servers)]
     :unheard => [name, "not done", "it reached no server's disk"]
   }
+}
+
+// What a commit does on each server that it has changes for.
+fn changes(report: Report) -> Text {
+  var by_server = List<Text>()
+  for server in report.attempt.servers {
+    if report.votes[server] is :yes(findings) and not findings.receipts.is_empty() {
+      by_server.push("{server}: {findings.receipts.map(receipt_text).join(", ")}")
+    }
+  }
+
+  by_server.join("; ")
 }
 
 // Each no, and each missing vote.

@@ -1,3 +1,5 @@
+import ./protocol { Findings }
+
 fn outcome_of(boards: Vote?, queue: Vote?) -> Outcome? {
   var votes = Map<Text, Vote>()
   votes["stranger"] = :forced
@@ -6,6 +8,9 @@ fn outcome_of(boards: Vote?, queue: Vote?) -> Outcome? {
   outcome(Attempt { request: "a", number: 1, servers: ["boards", "queue"] }, votes)
 }
 
-expect outcome_of(:yes([]), :yes([])) == :committed
-expect outcome_of(:yes([]), each(Vote.forced, Vote.busy("oak"), Vote.mismatched([]))) == :aborted
-expect outcome_of(each(Vote.yes([]), Vote.forced), none) is none
+expect outcome_of(:yes(Findings {}), :yes(Findings {})) == :committed
+
+expect outcome_of(:yes(Findings {}), each(Vote.forced, Vote.busy("oak"), Vote.mismatched([])))
+  == :aborted
+
+expect outcome_of(each(Vote.yes(Findings {}), Vote.forced), none) is none

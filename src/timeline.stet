@@ -1,7 +1,6 @@
 // Words for what happens in a run.
 import ./cluster { Announcement, Packet }
-import ./lines { Comparison }
-import ./protocol { Attempt, Message, Node, Value, Vote }
+import ./protocol { Attempt, Check, KeyedReceipt, Message, Node, Value, Vote }
 import ./simulation { Happening }
 
 const time_width = 7
@@ -27,10 +26,14 @@ pub fn describe(at: Int, happening: Happening, with_messages: Bool) -> Text {
 
 pub fn vote_text(vote: Vote) -> Text {
   match vote {
-    :yes(readings) => "yes" + readings.map(it => ", {it.key} is {value_text(it.value)}").join("")
+    :yes(findings) => {
+      readings = findings.readings.map(it => ", {it.key} is {value_text(it.value)}")
+      receipts = findings.receipts.map(it => ", {receipt_text(it)}")
+      "yes{readings.join("")}{receipts.join("")}"
+    }
     :mismatched(mismatches) => {
       failures = mismatches.map(it => {
-        "{it.key} is {value_text(it.found)} (expected {comparison_text(it.expected)})"
+        "{it.key} is {value_text(it.found)} ({failure_text(it.check)})"
       })
 
       "no, {failures.join(", ")}"
@@ -44,11 +47,19 @@ pub fn attempt_name(attempt: Attempt) -> Text {
   if attempt.number == 1 { attempt.request } else { "{attempt.request} (attempt {attempt.number})" }
 }
 
-fn comparison_text(comparison: Comparison) -> Text {
-  match comparison {
-    :equal(value) => value_text(value)
-    :at_least(least) => "at least {least.text()}"
-    :at_most(most) => "at most {most.text()}"
+pub fn receipt_text(it: KeyedReceipt) -> Text {
+  match it.receipt {
+    :becomes(total) => "{it.key} becomes {total.text()}"
+  }
+}
+
+fn failure_text(check: Check) -> Text {
+  match check {
+    :compare(:equal(value)) => "expected {value_text(value)}"
+    :compare(:at_least(least)) => "expected at least {least.text()}"
+    :compare(:at_most(most)) => "expected at most {most.text()}"
+    :change(:add(more)) => "can't add {more.text()}"
+    :change(:subtract(less)) => "can't subtract {less.text()}"
   }
 }
 
