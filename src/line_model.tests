@@ -20,6 +20,16 @@ pub fn changed(change: Change, cell: Text?) -> Changed? {
       if number < 0 or number > 999_999_999 { return none }
       Changed { value: "{number}{amount.unit}", receipt: :becomes(Amount { ..amount, number }) }
     }
+    :append(entries) => {
+      queue = try fenced(cell)
+      Changed { value: unfenced("{queue}{entries},"), receipt: :gains(entries, queue.count(",")) }
+    }
+    :remove(wanted) => {
+      queue = try fenced(cell)
+      entry: Text = wanted else queue[1..].cut(',').0
+      if not queue.contains(",{entry},") { return none }
+      Changed { value: unfenced(queue.replace_first(",{entry},", ",")), receipt: :gives(entry) }
+    }
   }
 }
 
@@ -35,4 +45,14 @@ fn measure(cell: Text?, amount: Amount) -> Int? {
   text = cell else return 0
   number = try (try text.strip_suffix(amount.unit)).to_int()
   if 0 <= number < 1_000_000_000 and text == "{number}{amount.unit}" { number } else { none }
+}
+
+// The queue with a comma on each side of every entry, as in `,table,shelf,`.
+fn fenced(cell: Text?) -> Text? {
+  queue = ",{cell else return ","},"
+  if queue.contains(",,") or queue.contains(",-,") { none } else { queue }
+}
+
+fn unfenced(queue: Str) -> Text? {
+  if queue == "," { none } else { queue[1..queue.size - 1] }
 }

@@ -23,3 +23,20 @@ test "each sum and difference agrees with the model" {
   change = each(Change.add(amount), Change.subtract(amount))
   expect change.work_out(cell) == line_model.changed(change, cell)
 }
+
+test "each append and take agrees with the model, on every short value" {
+  var text = ""
+  for _ in 0..each(0..=5) { text.add(each("a", "é", "-", ",")) }
+  cell: Text? = if text.is_empty() { none } else { text }
+  changes: List<Change> = [
+    :append("a"),
+    :append("é,a,é"),
+    :remove(none),
+    :remove("a"),
+    :remove("aé"),
+    :remove("--"),
+  ]
+  for change in changes {
+    expect change.work_out(cell) == line_model.changed(change, cell)
+  }
+}

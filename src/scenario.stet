@@ -4,6 +4,7 @@ import ./amount { Amount }
 import ./counter { AttemptLimit }
 import ./lines { Change, Comparison, Write }
 import ./protocol { Node, Part, Request, Value }
+import ./queue { Entries, Entry }
 
 pub type Millis = Int where 0 <= it <= 0xffff_ffff
 pub type Percent = Int where 0 <= it <= 100
@@ -72,6 +73,8 @@ table usage(word: Str) -> Str? {
   "write"     => "write SERVER/KEY VALUE"
   "add"       => "add SERVER/KEY AMOUNT"
   "subtract"  => "subtract SERVER/KEY AMOUNT"
+  "append"    => "append SERVER/KEY ENTRIES"
+  "take"      => "take SERVER/KEY [ENTRY]"
   "crash"     => "crash NODE at MS"
   "restart"   => "restart NODE at MS"
   "drop"      => "drop NODE to NODE from MS until MS"
@@ -99,7 +102,10 @@ fn Parser.read_line(edit self, line: Str) {
     }
   }
 
-  if first is not "compare" | "read" | "write" | "add" | "subtract" { @finish_request() }
+  if first is not "compare" | "read" | "write" | "add" | "subtract" | "append" | "take" {
+    @finish_request()
+  }
+
   match words[..] {
     ["server", _, ..] => for name in words[1..] { @add_server(name) }
     ["counter", _, ..] => for name in words[1..] { @add_counter(name) }
@@ -114,6 +120,9 @@ fn Parser.read_line(edit self, line: Str) {
     ["write", cell, value] => @add_item(cell, :write(:put(value_of(value))))
     ["add", cell, more] => @add_change(cell, :add(@amount(more)))
     ["subtract", cell, less] => @add_change(cell, :subtract(@amount(less)))
+    ["append", cell, entries] => @add_change(cell, :append(@entries(entries)))
+    ["take", cell] => @add_change(cell, :remove(none))
+    ["take", cell, entry] => @add_change(cell, :remove(@entry(entry)))
     ["crash", node, "at", at] => @add_event(at, :crash(@node(node)))
     ["restart", node, "at", at] => @add_event(at, :restart(@node(node)))
     ["drop", sender, "to", receiver, "from", from, "until", until] =>
@@ -228,6 +237,14 @@ fn Parser.node(self, name: Str) -> Node {
 
 fn Parser.amount(self, word: Str) -> Amount {
   amount.parse(word) else fail @invalid("expected an amount such as 12 or 600mm, and not '{word}'")
+}
+
+fn Parser.entries(self, word: Str) -> Entries {
+  Entries.of(word) else fail @invalid("expected entries such as table,shelf, and not '{word}'")
+}
+
+fn Parser.entry(self, word: Str) -> Entry {
+  Entry.of(word) else fail @invalid("expected one entry, and not '{word}'")
 }
 
 fn Parser.millis(self, word: Str) -> Millis {

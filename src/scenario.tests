@@ -14,6 +14,9 @@ const everything = """
     write boards/oak -
     add boards/ash 5mm
     subtract boards/yew 1
+    append queue/saw a,b
+    take queue/planer
+    take queue/sander b
   crash north at 8
   restart recovery at 9
   delay north to queue by 400 from 1 until 2
@@ -34,6 +37,9 @@ test "every kind of line" {
   board.writes["ash"] = :change(:add(Amount { number: 5, unit: "mm" }))
   board.writes["yew"] = :change(:subtract(Amount { number: 1, unit: "" }))
   slot.reads.add("1")
+  slot.writes["saw"] = :change(:append("a,b"))
+  slot.writes["planer"] = :change(:remove(none))
+  slot.writes["sander"] = :change(:remove("b"))
   parts = Map.of_pairs<Text, Part>([("boards", board), ("queue", slot)])
 
   scenario = parse(everything)
@@ -109,8 +115,21 @@ expect problem_in(opening + "add boards/ash") == "5: expected 'add SERVER/KEY AM
 expect problem_in(opening + "{each("add", "subtract")} boards/ash -1")
   == "5: expected an amount such as 12 or 600mm, and not '-1'"
 
+expect problem_in(opening + "append queue/saw") == "5: expected 'append SERVER/KEY ENTRIES'"
+expect problem_in(opening + "take queue/saw a b") == "5: expected 'take SERVER/KEY [ENTRY]'"
+expect problem_in(opening + "take queue/saw a,b") == "5: expected one entry, and not 'a,b'"
+expect problem_in(opening + "append queue/saw --,a-,-b,é\ntake queue/planer --") == "none"
+
+test "an entry can't be empty or a dash" {
+  word = each("-", ",", "a,", ",a", "a,,b", "-,a", "a,-", "a,-,b")
+  expect problem_in(opening + "append queue/saw {word}")
+    == "5: expected entries such as table,shelf, and not '{word}'"
+  expect problem_in(opening + "take queue/saw {word}") == "5: expected one entry, and not '{word}'"
+}
+
 test "a change is the request's one write of its cell" {
-  change = each("add boards/ash 1", "subtract boards/ash 1")
+  change =
+    each("add boards/ash 1", "subtract boards/ash 1", "append boards/ash a", "take boards/ash")
   other = each("write boards/ash 1", "add boards/ash 2")
   expect problem_in(opening + each("{change}\n{other}", "{other}\n{change}"))
     == "6: the request already has such a line for 'boards/ash'"

@@ -50,6 +50,8 @@ pub fn attempt_name(attempt: Attempt) -> Text {
 pub fn receipt_text(it: KeyedReceipt) -> Text {
   match it.receipt {
     :becomes(total) => "{it.key} becomes {total.text()}"
+    :gains(entries, place) => "{it.key} gains {entries} at place {place}"
+    :gives(entry) => "{it.key} gives {entry}"
   }
 }
 
@@ -60,6 +62,9 @@ fn failure_text(check: Check) -> Text {
     :compare(:at_most(most)) => "expected at most {most.text()}"
     :change(:add(more)) => "can't add {more.text()}"
     :change(:subtract(less)) => "can't subtract {less.text()}"
+    :change(:append(entries)) => "can't append {entries}"
+    :change(:remove(none)) => "can't take"
+    :change(:remove(some(entry))) => "can't take {entry}"
   }
 }
 
