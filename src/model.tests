@@ -325,10 +325,14 @@ fn audit_stop(text: Str, seed: u64, whole: Model, stop_at: Int) -> Model {
 
 const nodes: List<Text> = ["a", "b", "c", "north", "south", "recovery"]
 
+// Whether a scramble's requests have only fixed words, or amounts and queues too.
+type Mix = fixed | with_changes
+
 // Several counters fight over six cells at once, while any node may crash and any link may stall.
-fn scramble(seed: u64) -> Text {
+fn scramble(seed: u64, mix: Mix = :fixed) -> Text {
   var rng = random.new(seed), text = "server a b c\ncounter north south\nset a/x 1\n"
   text.add("latency 0 to {rng.below(12)}\nloss {rng.below(40)}\nduplicate {rng.below(40)}\n")
+  if mix == :with_changes { text.add("set b/x 3\nset a/y 1,2\nset b/y 2,1,2\n") }
   span = 1 + rng.below(2000)
   for number in 0..rng.between(1, 12) {
     counter = nodes[rng.between(3, 4)]
@@ -340,6 +344,11 @@ fn scramble(seed: u64) -> Text {
     text.add("request r{number} from {counter} at {at}\n")
     items = ["compare", "read", "write", "write"]
     for cell in rng.sample(["a/x", "a/y", "b/x", "b/y", "c/x", "c/y"], rng.between(1, 3)) {
+      if mix == :with_changes and rng.chance(0.85) {
+        text.add(change_lines(edit rng, cell))
+        continue
+      }
+
       for verb in Set.of(rng.sample(items, 2)) {
         value = if verb == "read" { "" } else { ["-", "-", "1", "2"][rng.below(4)] }
         text.add("{verb} {cell} {value}\n")
@@ -361,8 +370,23 @@ fn scramble(seed: u64) -> Text {
   text
 }
 
+// An x is mostly used as a count, and a y as a queue.
+fn change_lines(edit rng: random.Rng, cell: Str) -> Text {
+  number = rng.below(3)
+  choices: List<Text> = if cell.ends_with("x") == rng.chance(0.9) {
+    ["add {cell} {number}", "subtract {cell} {number}", "compare {cell} at least {number}"]
+  } else {
+    ["append {cell} {number}", "append {cell} 1,{number}", "take {cell}", "take {cell} {number}"]
+  }
+
+  var text = "{choices[rng.below(choices.size)]}\n"
+  if not text.starts_with("compare") and rng.chance(0.1) { text.add("compare {cell} at most 2\n") }
+  if rng.chance(0.3) { text.add("read {cell}\n") }
+  text
+}
+
 test "a scramble acts as if its commits ran one at a time" (seed: u64) {
-  _ = audit(scramble(seed), seed)
+  _ = audit(scramble(seed, each(Mix.all)), seed)
 }
 
 test "so does a generated day" (seed: u64) {
@@ -387,6 +411,22 @@ test "the scrambles reach commits and every kind of no" {
   }
 
   expect commits >= 60 and mismatched >= 20 and busy >= 20 and forced >= 20
+}
+
+test "the scrambles with changes reach each one's commit and its failure" {
+  var fates = ""
+  for seed in 0..100 {
+    model = audit(scramble(u64(seed), :with_changes), u64(seed))
+    fates.add(model.fates.values().join("\n"))
+  }
+
+  for words in [
+    "becomes", "gains", "gives", "can't subtract", "can't take", "at least", "at most",
+  ] {
+    expect fates.count(words) >= 10
+  }
+
+  expect fates.contains("can't add")
 }
 
 test "of three counters that race for one board, exactly one gets it" (seed: u64) {
@@ -422,7 +462,7 @@ test "a counter and a server may each crash at any moment of a commit" {
 type FewAttempts = Int where 1 <= it <= 3
 
 test "a scramble with few attempts may stop at any moment" (seed: u64, attempts: FewAttempts) {
-  text = scramble(seed) + "attempts {attempts}"
+  text = scramble(seed, each(Mix.all)) + "attempts {attempts}"
   whole = audit(text, seed)
   var rng = random.new(seed)
   for at in rng.sample(whole.busy_times, min(3, whole.busy_times.size)) {
@@ -431,18 +471,18 @@ test "a scramble with few attempts may stop at any moment" (seed: u64, attempts:
 }
 
 // The node dies for good at one of the scramble's busy moments.
-fn audit_death(node: Str, seed: u64) -> Model {
+fn audit_death(node: Str, seed: u64, mix: Mix = :fixed) -> Model {
   var rng = random.new(seed), text = "attempts {rng.between(1, 3)}\n"
-  for line in scramble(seed).lines() {
+  for line in scramble(seed, mix).lines() {
     if not line.starts_with("restart {node} ") { text.add("{line}\n") }
   }
 
-  at = rng.choice(audit(scramble(seed), seed).busy_times) else panic("a request is always due")
+  at = rng.choice(audit(scramble(seed, mix), seed).busy_times) else panic("a request is always due")
   audit_any("{text}crash {node} at {at}\nstop at 10000", seed)
 }
 
 test "a server that stays down holds up only the requests that involve it" (seed: u64) {
-  model = audit_death("b", seed)
+  model = audit_death("b", seed, each(Mix.all))
   for name, fate in model.fates {
     if fate.starts_with("undecided") { expect model.requests[name].parts.has("b") }
   }
@@ -455,8 +495,8 @@ test "a server that stays down holds up only the requests that involve it" (seed
 }
 
 // Counts the yeses that had to be freed without the dead server's vote.
-fn audit_refusals(dead: Str, seed: u64) -> Int {
-  model = audit_death(dead, seed)
+fn audit_refusals(dead: Str, seed: u64, mix: Mix = :fixed) -> Int {
+  model = audit_death(dead, seed, mix)
   var freed = 0
   for attempt, refusing in model.refusals {
     if refusing.all(name => name == dead) { continue }
@@ -472,7 +512,7 @@ fn audit_refusals(dead: Str, seed: u64) -> Int {
 }
 
 test "a refused attempt keeps nothing locked, whichever other server stays down" (seed: u64) {
-  _ = audit_refusals(nodes[Int(seed % 3)], seed)
+  _ = audit_refusals(nodes[Int(seed % 3)], seed, each(Mix.all))
 }
 
 test "the deaths reach attempts that are freed and never reported" {
@@ -482,7 +522,7 @@ test "the deaths reach attempts that are freed and never reported" {
 }
 
 test "without the recovery node, a live counter still decides its requests" (seed: u64) {
-  expect audit_death("recovery", seed).tasks.is_empty()
+  expect audit_death("recovery", seed, each(Mix.all)).tasks.is_empty()
 }
 
 test "the deaths reach every fate, and a server that's only waiting" {
@@ -527,4 +567,73 @@ test "one request may stop at every moment, whatever befalls it" {
   for at in Set.of(whole.busy_times) {
     for later in 0..=2 { _ = audit_stop(text, 1, whole, min(at + later, 400)) }
   }
+}
+
+// Four counters send their requests within moments of each other, while any node may crash.
+// Returns the run, which has settled.
+fn rush(seed: u64, stock: Str, requests: [Text]) -> Model {
+  var rng = random.new(seed), text = "server a b\ncounter c0 c1 c2 c3\n{stock}\n"
+  text.add("latency 0 to 8\nloss {rng.below(20)}\nduplicate {rng.below(100)}\n")
+  for number, request in requests {
+    text.add("request r{number} from c{number % 4} at {rng.below(40)}\n{request}\n")
+  }
+
+  for node in rng.sample(["a", "b", "c0", "c1", "recovery"], rng.below(4)) {
+    text.add("restart {node} at {rng.below(200)}\n")
+  }
+
+  audit(text, seed)
+}
+
+test "however many counters cut from one board at once, it isn't overdrawn" (seed: u64) {
+  lengths = List.filled_by(10, number => 100 * (number + 1))
+  cuts = lengths.map(length => Text("subtract a/oak {length}mm\nadd b/cut {length}mm"))
+  model = rush(seed, "set a/oak 2400mm\nset b/cut 0mm", cuts)
+  var cut = 0
+  for number, length in lengths {
+    if model.committed.has("r{number}") { cut += length }
+  }
+
+  expect cut <= 2400
+  expect model.servers["a"].cells["oak"] == "{2400 - cut}mm"
+  expect model.servers["b"].cells["cut"] == "{cut}mm"
+}
+
+test "no queue entry is lost, reordered or given twice" (seed: u64) {
+  requests = List.filled_by(12, number => {
+    Text(if number % 2 == 0 { "append a/saw e{number},f{number}" } else { "take a/saw" })
+      + "\nadd b/count 1"
+  })
+
+  model = rush(seed, "set a/saw first,second", requests)
+  var joined: List<Text> = ["first", "second"], given = List<Text>()
+  for attempt, report in model.reports {
+    if report.outcome == :aborted { continue }
+    :yes(findings) = report.votes["a"] else panic("a commit has only yes votes")
+    number = attempt.request[1..]
+    if findings.receipts[0].receipt is :gives(entry) {
+      given.push(entry)
+    } else {
+      place = joined.size - given.size + 1
+      expect findings.receipts[0].receipt == :gains("e{number},f{number}", place)
+      joined.append(["e{number}", "f{number}"])
+    }
+  }
+
+  if model.servers["a"].cells.get("saw") is some(left) { given.push(left) }
+  expect given.join(",") == joined.join(",")
+  expect (model.servers["b"].cells.get("count") else "0") == "{model.committed.size}"
+}
+
+test "one sold board doesn't hold up the other orders for the queue" {
+  var text = "server boards queue\ncounter north\n"
+  for number in 1..=30 {
+    text.add("set boards/{number} {if number == 5 { "sold" } else { "free" }}\n")
+    text.add("request r{number} from north at {20 * number}\ncompare boards/{number} free\n")
+    text.add("append queue/saw r{number}\n")
+  }
+
+  model = audit(text, 1)
+  expect model.committed.size == 29
+  expect model.fates["r30"] == "committed queue: saw gains r30 at place 29"
 }
