@@ -7,7 +7,7 @@ set -eu
 play() {
   awk "BEGIN { print \"server a\ncounter c\"; for (i = 0; i < 150000; i++) { $2 } }" > day
   timeout 45 "$PROGRAM" run day > out || { echo "failed or too slow: $2"; exit 1; }
-  test "$(grep -c '^  r.* committed$' out)" = "$1"
+  test "$(grep -cE '^  r[0-9]* +committed( |$)' out)" = "$1"
 }
 
 play 150000 'print "request r" i " from c at 0\nwrite a/" i " 1"'
@@ -15,6 +15,10 @@ play 150000 'print "request r" i " from c at 0\nwrite a/" i " 1"'
 # They all share one cell, as readers or as rivals.
 play 150000 'print "request r" i " from c at 0\nread a/saw\nwrite a/" i " 1"'
 play 1 'print "attempts 1\nrequest r" i " from c at 0\nwrite a/saw " i'
+
+# They each subtract from one count, which runs out.
+play 100000 'if (i == 0) print "set a/count 100000";
+  print "request r" i " from c at " 20 * i "\nsubtract a/count 1"'
 
 # They're all refused while a third server is down, and a later one finds its board free.
 play 1 'if (i == 0) print "server b d\nattempts 1\ncrash d at 0\nrestart d at 25";
