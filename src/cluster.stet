@@ -3,6 +3,7 @@
 part origins, retries
 
 import ./counter { AttemptLimit, Counter }
+import ./lines { comes_true }
 import ./protocol { Attempt, Effect, Message, Node, Outcome, Part, Report, Request, Timer, Vote }
 import ./recovery { Recovery }
 import ./server { Server, is_applied, is_true_vote, names_the_failures }

@@ -68,3 +68,24 @@ pub proof fn a_commit_finds_what_was_compared(cluster: Cluster, attempt: Attempt
       or (disk.votes[attempt] is :yes(_) and is_true_vote(disk.cells, own, disk.votes[attempt]))
   }
 }
+
+// By `deliver`, a commit takes a server's cells to some such `after`. Each change is then just as
+// the server's yes said.
+pub proof fn a_commit_does_what_its_yes_said(
+  cluster: Cluster,
+  attempt: Attempt,
+  name: Text,
+  after: Map<Text, Text>,
+) {
+  require vote_on_disk(cluster.servers, name, attempt) is some(:yes(_))
+
+  spec disk = cluster.servers[name].disk
+
+  require not disk.outcomes.has(attempt)
+  require part_for(cluster.requests, attempt, name) is some(own)
+    and is_applied(own, disk.cells, after)
+
+  claim disk.votes[attempt] is :yes(findings) and every it in findings.receipts {
+    comes_true(it.receipt, disk.cells.get(it.key), after.get(it.key))
+  }
+}

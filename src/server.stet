@@ -1,4 +1,5 @@
 // A server's rules. It votes once on each attempt, and tells nobody until the vote is on disk.
+import ./lines { is_met, is_possible, is_receipt, is_written }
 import ./locks { Locks, count_of, is_contested, looks_at }
 import ./protocol {
   Attempt, Effect, Findings, KeyedReceipt, Message, Mismatch, Node, Outcome, Part, Reading, Timer,
@@ -35,19 +36,22 @@ pub type Server {
   }
   claim every attempt, _ in @disk.undecided { not @disk.outcomes.has(attempt) }
 
-  // What a yes compared is still so when it's decided.
+  // What a yes compared is still so when it's decided, and its changes can still be made.
   claim every attempt: Attempt {
     if locked_by(@disk, @drafts, attempt) is some(part) { comparisons_hold(@disk.cells, part) }
   }
+  claim every attempt: Attempt {
+    if locked_by(@disk, @drafts, attempt) is some(part) { changes_are_possible(@disk.cells, part) }
+  }
 
-  // So is what it read, and it locks each cell that it read.
+  // So is what it read and what it said of its changes, and it locks each of those cells.
   claim every attempt, part in @disk.undecided {
     if @disk.votes.get(attempt) is some(:yes(findings)) {
-      are_readings(@disk.cells, part, findings.readings)
+      are_findings(@disk.cells, part, findings)
     }
   }
   claim every _, draft in @drafts {
-    if draft.vote is :yes(findings) { are_readings(@disk.cells, draft.locked, findings.readings) }
+    if draft.vote is :yes(findings) { are_findings(@disk.cells, draft.locked, findings) }
   }
 
   // No undecided attempt writes a cell that another compares, reads or writes.
@@ -82,7 +86,31 @@ pub spec fn keeps_votes(before: Disk, after: Disk) -> Bool {
 }
 
 pub spec fn comparisons_hold(cells: Map<Text, Text>, part: Part) -> Bool {
-  every key, expected in part.compares { expected.passes(cells.get(key)) }
+  every key, expected in part.compares { is_met(expected, cells.get(key)) }
+}
+
+spec fn changes_are_possible(cells: Map<Text, Text>, part: Part) -> Bool {
+  every key, write in part.writes {
+    if write is :change(change) { is_possible(change, cells.get(key)) }
+  }
+}
+
+spec fn are_findings(cells: Map<Text, Text>, part: Part, findings: Findings) -> Bool {
+  are_readings(cells, part, findings.readings)
+    and are_receipts(cells, part, findings.receipts)
+    and every key, write in part.writes {
+      if write is :change(_) {
+        any it in findings.receipts { it.key == key }
+      }
+    }
+}
+
+// Each says what one of the part's changes will do to its cell.
+spec fn are_receipts(cells: Map<Text, Text>, part: Part, receipts: [KeyedReceipt]) -> Bool {
+  every it in receipts {
+    part.writes.get(it.key) is some(:change(change))
+      and is_receipt(change, cells.get(it.key), it.receipt)
+  }
 }
 
 // There's one reading for each cell that the part reads, and it's what that cell holds.
@@ -96,22 +124,32 @@ pub spec fn are_readings(cells: Map<Text, Text>, part: Part, readings: [Reading]
 spec fn are_mismatches(cells: Map<Text, Text>, part: Part, mismatches: [Mismatch]) -> Bool {
   every it in mismatches {
     it.found == cells.get(it.key) and match it.check {
-      :compare(expected) => part.compares.get(it.key) == expected and not expected.passes(it.found)
+      :compare(expected) => part.compares.get(it.key) == expected and not is_met(expected, it.found)
       :change(change) =>
-        part.writes.get(it.key) == :change(change) and change.work_out(it.found) is none
+        part.writes.get(it.key) == :change(change) and not is_possible(change, it.found)
     }
   }
 }
 
-// The vote names each of the part's failed comparisons, except just those on a cell that may be
-// about to change.
+// The vote names each of the part's failed comparisons and changes, except just those on a cell
+// that may be about to change.
 pub spec fn names_the_failures(server: Server, part: Part, vote: Vote) -> Bool {
-  every key, expected in part.compares {
+  comparisons = every key, expected in part.compares {
     is_named = vote is :mismatched(failed)
       and any it in failed { it.key == key and it.check is :compare(_) }
     is_named
-      == (not expected.passes(server.disk.cells.get(key))
+      == (not is_met(expected, server.disk.cells.get(key))
         and not is_about_to_change(server.disk, server.drafts, key))
+  }
+
+  comparisons and every key, write in part.writes {
+    if write is :change(change) {
+      is_named = vote is :mismatched(failed)
+        and any it in failed { it.key == key and it.check is :change(_) }
+      is_named
+        == (not is_possible(change, server.disk.cells.get(key))
+          and not is_about_to_change(server.disk, server.drafts, key))
+    }
   }
 }
 
@@ -125,7 +163,9 @@ spec fn is_about_to_change(disk: Disk, drafts: Map<Attempt, Draft>, key: Text) -
 // What a vote on this part says about the cells is so.
 pub spec fn is_true_vote(cells: Map<Text, Text>, part: Part, vote: Vote) -> Bool {
   match vote {
-    :yes(findings) => comparisons_hold(cells, part) and are_readings(cells, part, findings.readings)
+    :yes(findings) => comparisons_hold(cells, part)
+      and changes_are_possible(cells, part)
+      and are_findings(cells, part, findings)
     :mismatched(failed) => not failed.is_empty() and are_mismatches(cells, part, failed)
     :busy(_) => true
     :forced => false
@@ -166,12 +206,11 @@ spec fn leaves_alone(writer: Part, other: Part) -> Bool {
 // Every write of the part has been made, and no other cell has changed.
 pub spec fn is_applied(part: Part, before: Map<Text, Text>, after: Map<Text, Text>) -> Bool {
   every key: Text {
-    after.get(key)
-      == if part.writes.has(key) {
-        part.writes[key].applied_to(before.get(key))
-      } else {
-        before.get(key)
-      }
+    if part.writes.has(key) {
+      is_written(part.writes[key], before.get(key), after.get(key))
+    } else {
+      after.get(key) == before.get(key)
+    }
   }
 }
 
@@ -340,7 +379,7 @@ fn Server.judge(self, part: Part) -> Vote {
     counts_find_the_holders(self, part, key)
   }
 
-  // So the comparisons that are skipped are just those on a cell that may be about to change.
+  // So the lines that are skipped are just those on a cell that may be about to change.
   prove every key: Text {
     (count_of(@locks.writers, key) > 0) == is_about_to_change(@disk, @drafts, key)
   } by {
@@ -380,10 +419,10 @@ proof fn counts_find_the_holders(server: Server, asked: Part, key: Text) {
 }
 
 fn failed_comparisons(cells: Map<Text, Text>, locks: Locks, part: Part) -> List<Mismatch> {
-  claim are_mismatches(cells, part, result)
+  claim are_mismatches(cells, part, result) and every it in result { it.check is :compare(_) }
   claim every key, expected in part.compares {
     (any it in result { it.key == key })
-      == (not expected.passes(cells.get(key)) and count_of(locks.writers, key) <= 0)
+      == (not is_met(expected, cells.get(key)) and count_of(locks.writers, key) <= 0)
   }
 
   var mismatches = List<Mismatch>()
@@ -404,6 +443,17 @@ fn try_changes(
   locks: Locks,
   part: Part,
 ) -> (List<KeyedReceipt>, List<Mismatch>) {
+  claim are_receipts(cells, part, result.0)
+  claim are_mismatches(cells, part, result.1) and every it in result.1 { it.check is :change(_) }
+  claim every key, write in part.writes {
+    if write is :change(change) {
+      is_judged = count_of(locks.writers, key) <= 0
+      (any it in result.0 { it.key == key }) == (is_judged and is_possible(change, cells.get(key)))
+        and (any it in result.1 { it.key == key })
+          == (is_judged and not is_possible(change, cells.get(key)))
+    }
+  }
+
   var receipts = List<KeyedReceipt>(), mismatches = List<Mismatch>()
   for key, write in part.writes {
     :change(change) = write else continue
@@ -440,9 +490,18 @@ fn Server.settle(edit self, attempt: Attempt, outcome: Outcome) {
 }
 
 fn apply_writes(edit cells: Map<Text, Text>, part: Part) {
+  proved require changes_are_possible(cells, part)
   claim is_applied(part, old cells, cells)
 
   for key, write in part.writes {
+    invariant every k: Text {
+      if part.writes.has(k) and not _rest.has(k) {
+        is_written(part.writes[k], (old cells).get(k), cells.get(k))
+      } else {
+        cells.get(k) == (old cells).get(k)
+      }
+    }
+
     value = write.applied_to(cells.get(key))
     if value is some(text) { cells[key] = text } else { cells.swap_remove(key) }
   }
