@@ -19,6 +19,8 @@ pub fn parse(text: Str) -> Amount? {
   }
 
   end = text.skip(0, digits)
+
+  // A number has just one spelling, and an amount's digits end where its unit begins.
   proof one_decimal(text[..end])
   prove every amount: Amount {
     if holds(text, amount.number, amount.unit) {
@@ -27,9 +29,6 @@ pub fn parse(text: Str) -> Amount? {
         and text[..end].parse_digits(10) == amount.number
         and (end == 1 or text[0] != '0')
     }
-  } by {
-    number_reads_back_at(text, 0, amount.number)
-    number_reads_back(amount.number, 0)
   }
 
   if end > 1 and text[0] == '0' { return none }

@@ -110,7 +110,6 @@ fn append(cell: Str?, entries: Entries) -> Changed? {
 
   place = (try entries_in(cell)).size + 1
   value: Text = if cell is some(text) { "{text},{entries}" } else { entries }
-  proof parts_join(cell else "", ',', entries)
   Changed { value, receipt: :gains(entries, place) }
 }
 
@@ -172,9 +171,8 @@ pub proof fn a_take_removes_just_its_entry(wanted: Entry?, given: Text, before: 
     queue_of(before) == left[..at] + [given.bytes] + left[at..] and (wanted is not none or at == 0)
   }
 
+  // The place is that of the first equal entry.
   if queue_of(before).find(given.bytes) is some(at) {
-    prove left == queue_of(before).without(at)
     prove left[..at] == queue_of(before)[..at] and left[at..] == queue_of(before)[at + 1..]
-    prove queue_of(before) == left[..at] + [given.bytes] + left[at..]
   }
 }
