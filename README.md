@@ -41,6 +41,48 @@ if a request is undecided or a server is still waiting, 2 for bad input, and 3 i
 A request that's "not done" leaves nothing hanging, so it counts as settled. A pipe that closes
 early ends the run quietly, with 141.
 
+## Lengths, counts and queues
+
+A counter doesn't have to know a cell to cut from a board or join a queue. With `add`, `subtract`,
+`append` and `take`, which are called *changes*, the server works the new value out. In
+examples/cutting-queue.txt, the oak is 2400mm and the saw has no queue yet:
+
+    request table from north at 0
+      subtract boards/oak 1800mm
+      add offcuts/count 1
+      append queue/saw table
+    request bench from south at 100
+      subtract boards/oak 900mm
+      append queue/saw bench
+    request shelf from south at 200
+      compare boards/oak at least 500mm
+      subtract boards/oak 400mm
+      append queue/saw shelf-left,shelf-right
+    request next from north at 300
+      take queue/saw
+
+A yes says what its changes will do if the request commits. The bench is too long for what's left
+of the board, so it doesn't join the queue, and the shelf gets that place:
+
+        112 ms  south: bench aborted
+                  boards: no, oak is 600mm (can't subtract 900mm)
+                  queue: yes, saw gains bench at place 2
+
+    Requests
+      table  committed  boards: oak becomes 600mm; offcuts: count becomes 1; queue: saw gains table at place 1
+      bench  aborted    boards: no, oak is 600mm (can't subtract 900mm)
+      shelf  committed  boards: oak becomes 200mm; queue: saw gains shelf-left,shelf-right at place 2
+      next   committed  queue: saw gives table
+
+    Cells
+      boards/oak     200mm
+      offcuts/count  1
+      queue/saw      shelf-left,shelf-right
+
+A change is the request's one write of its cell, and locks it as a write does. So orders that want
+one queue at the same moment take turns, by retrying. All that this page says of a failed comparison
+is true of a failed change too. NOTES.md says just what an amount and a queue are.
+
 ## Scenarios
 
 Times are simulated milliseconds. A value is one word, and `-` is a cell that doesn't exist. A word
@@ -52,8 +94,13 @@ that begins with `#` starts a comment. Declare a node before you name it. `recov
 | `set SERVER/KEY VALUE` | Opening stock |
 | `request NAME from COUNTER at MS` | A request, made of the lines below that follow it |
 | `compare SERVER/KEY VALUE` | Commit only if the cell holds this |
+| `compare SERVER/KEY at least AMOUNT`, or `at most` | Commit only if it holds that much, in that unit. Equal passes |
 | `read SERVER/KEY` | Report the cell as it was before the writes |
 | `write SERVER/KEY VALUE` | Set the cell, or remove it with `-` |
+| `add SERVER/KEY AMOUNT` | Add to the cell. Fails above 999999999 |
+| `subtract SERVER/KEY AMOUNT` | Subtract from it. Fails below zero |
+| `append SERVER/KEY ENTRIES` | Put an entry, or several joined by commas, at the end of a queue |
+| `take SERVER/KEY`, `take SERVER/KEY ENTRY` | Remove the front entry, or the first equal one. Fails if there's none |
 | `crash NODE at MS`, `restart NODE at MS` | The node loses its memory, and is down until it restarts |
 | `drop NODE to NODE from MS until MS` | Loses what's sent that way in that time |
 | `delay NODE to NODE by MS from MS until MS` | Holds it up instead |
@@ -85,8 +132,18 @@ src/origins.stet and src/retries.stet.
   comparison that fails there on a cell that no undecided attempt has locked for writing, and no
   others. The values are those that the cells held when it voted. A no for a lock is cast only if
   there's no such failure, and names a cell that an undecided attempt has locked against it.
-- From a yes until that server learns the outcome, what it compared and read stays as it was, and
-  no other undecided attempt there writes a cell that it uses.
+- From a yes until that server learns the outcome, what it compared is still so, what it read stays
+  as it was, and no other undecided attempt there writes a cell that it uses.
+- A yes says what each of its part's changes will do, and the commit does just that to the cell.
+  Changes are among the writes above, so a server makes them once, and never for an abort.
+
+What one line does to one cell is proved in src/lines.stet, for any text that the cell may hold.
+
+- `at least`, `at most` and each change fail exactly when the table above and NOTES.md say so.
+- Nothing is overdrawn: a subtraction is made only on a cell that holds at least that much of that
+  unit, and leaves exactly the difference. An addition leaves exactly the sum.
+- An append keeps every entry in its place, and puts its own behind them, from the place that it
+  gave. A take removes just the entry that it gives, and keeps the rest in order.
 
 Each node is also proved to take its next step, by the claims in its own file.
 
@@ -121,16 +178,20 @@ recovery node stays down, and ones with few attempts.
   every lock released once the faults end, and every attempt that got a vote is reported.
 - That they also add up while a server stays down: a refused attempt keeps nothing locked on a
   server that recovery can talk to, if it can also talk to one that voted no.
-- That a whole run equals its committed requests taken one at a time.
+- That a whole run equals its committed requests taken one at a time. So, over a whole run with
+  counters that race, the cuts add up to what a board has lost, and each entry is given just once.
 - The rest of what ends a run: which attempt a fate is about, whether an abort is still open to a
   retry, the waiting servers, the cells, and whether it counts as settled.
 - That a fate which a stopped run prints for a request that it has sent is either "undecided" or
   the one that the whole run gives, apart from the votes that it gives as missing.
+- The order in which a vote lists its changes and its failures, and the changes in a committed row.
 - Reading scenarios, the simulated clock and network, the timeline's words and the exit codes.
 
 ## What the simulation assumes
 
 A disk never loses what it has finished writing, and an outcome and its writes reach it as one
 change. Messages aren't corrupted. Nothing is saved between runs, and no vote is forgotten within
-one. A day of 100,000 requests takes 6 to 10 seconds and 750 MB. test/growth.sh checks that bursts
+one. A day of 100,000 requests takes 5 to 10 seconds and 770 MB. test/growth.sh checks that bursts
 and long lists of faults are as quick. A node that stays down is slower to simulate (see NOTES.md).
+Each append or take reads its whole queue, so filling one with 10,000 entries, a request each, takes
+about a second (test/queue.sh), and that grows with the square of its length.
