@@ -132,8 +132,8 @@ src/origins.stet and src/retries.stet.
   comparison that fails there on a cell that no undecided attempt has locked for writing, and no
   others. The values are those that the cells held when it voted. A no for a lock is cast only if
   there's no such failure, and names a cell that an undecided attempt has locked against it.
-- From a yes until that server learns the outcome, what it compared is still so, what it read stays
-  as it was, and no other undecided attempt there writes a cell that it uses.
+- From a yes until that server learns the outcome, what it compared, read or will change stays as
+  it was, and no other undecided attempt there writes a cell that it uses.
 - A yes says what each of its part's changes will do, and the commit does just that to the cell.
   Changes are among the writes above, so a server makes them once, and never for an abort.
 
