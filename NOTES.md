@@ -1,9 +1,9 @@
 # Notes
 
 ## Open questions
-- Should an entry be allowed to begin with `#`? The ticket doesn't rule it out, so
-  `append queue/saw a,#5` is accepted. But a word that begins with `#` starts a comment, so
-  `take queue/saw #5` is a plain `take`, which removes the front entry.
+- Should a correction of a locked cell wait for the lock? The ticket says that the server replaces
+  whatever the cell holds, at once, but rule 4 keeps a locked cell as it is. So for now such a
+  correction is refused, and has to be keyed in again once the request is decided.
 
 ## Rules that must always hold
 `add`, `subtract`, `append` and `take` are *changes*. All that's said here of a write is true of a
@@ -29,6 +29,9 @@ change, and all that's said of a failed comparison is true of a failed change or
     lost or repeated. An aborted one makes none.
 11. No length or count is ever overdrawn, however many counters subtract at once.
 12. No queue entry is lost, reordered or given to two requests.
+13. A correction that the timeline shows as made survives any crash, and changes no other cell.
+14. Once a correction is made, a request that then arrives sees the corrected value, until something
+    else changes that cell.
 
 ## Other rules
 - An amount is a whole number from 0 to 999999999, with no sign or leading zero, and then an
@@ -39,6 +42,8 @@ change, and all that's said of a failed comparison is true of a failed change or
   queue, and taking the last entry removes the cell. `append` and `take` fail on a value with an
   empty entry or an entry `-`. Any other value is a queue, even `sold` or `600mm`.
 - A line with a malformed amount, entries or entry is bad input. The entry of a `take` has no comma.
+- An entry in an `append` line may not begin with `#`. A cell that gets such an entry in another way
+  is still a queue.
 - A request's comparison and read of a cell see it as it was before that request's change.
 - A retry works everything out afresh. Changes need no extra messages or time.
 - A yes gives its reads, and then its changes in the request's order, which come true only on a
@@ -46,6 +51,16 @@ change, and all that's said of a failed comparison is true of a failed change or
   comparisons in the request's order, and then its failed changes, even for the same cell.
 - A committed row of "Requests" gives its changes, by server in the request's order, and leaves out
   servers with none.
+- A correction replaces the whole cell, even a queue, as a `write` does. It's on disk at once.
+- A correction is refused if its server is down, or if it would change a cell that an undecided
+  attempt has locked there. A lock lasts from the moment that the server casts its yes until it
+  learns the outcome, which is later than the timeline's report. A no locks nothing.
+- A correction to the value that a cell already holds is made if the cell is only locked for
+  comparing or reading. It's refused if the cell is locked for writing, since a request that has
+  already committed could then overwrite it.
+- A refused correction changes nothing, and is never tried again. The timeline says `boards is down,
+  and can't set oak`, or `boards has oak locked, and can't set it`.
+- A correction is a scripted event, so one that's due after the stop never happens, and has no line.
 - A vote takes 2 ms to reach the disk, and a crash in that time loses it, with its locks.
 - A counter or the recovery node asks a silent server again after a timeout of four times the
   highest latency, plus 10 ms. The rate is fixed, for each request that waits. So 1,000 generated
