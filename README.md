@@ -109,6 +109,10 @@ that begins with `#` starts a comment. Declare a node before you name it. `recov
 | `attempts COUNT` | How many times a counter tries if it meets a lock (10) |
 | `stop at MS` | Ends the run then (see NOTES.md for the default) |
 
+An entry in an `append` line may not begin with `#`, so `append queue/saw a,#5` is bad input. A cell
+that gets such an entry in another way is still a queue. In `take queue/saw #5`, the last word is a
+comment, so that takes the front entry.
+
 ## What's proved
 
 These hold for any number of nodes, and any order of deliveries, losses, repeats, timeouts and

@@ -763,3 +763,16 @@ test "a request can't both write and change a cell" with scenarios {
   stderr = "lumberyard: line 5: the request already has such a line for 'boards/oak'\n"
   expect_in_empty_yard(orders, CommandResult { exit_code: 2, stderr })
 }
+
+fn expect_in_small_yard(orders: Str, expected: CommandResult) {
+  nodes = "server boards queue\ncounter north south"
+  with_tool(() => {
+    expect run_command("run -", input: "{nodes}\n{orders}\n") == expected
+  })
+}
+
+test "an append can't have an entry that begins with a hash" with scenarios {
+  orders = "request table from north at 0\nappend queue/saw a,#5"
+  stderr = "lumberyard: line 4: an entry can't begin with '#'\n"
+  expect_in_small_yard(orders, CommandResult { exit_code: 2, stderr })
+}

@@ -240,7 +240,15 @@ fn Parser.amount(self, word: Str) -> Amount {
 }
 
 fn Parser.entries(self, word: Str) -> Entries {
-  Entries.of(word) else fail @invalid("expected entries such as table,shelf, and not '{word}'")
+  entries =
+    Entries.of(word) else fail @invalid("expected entries such as table,shelf, and not '{word}'")
+
+  // A `take` couldn't name such an entry, which would begin a comment there.
+  if entries.split(',').any(entry => entry.starts_with("#")) {
+    fail @invalid("an entry can't begin with '#'")
+  }
+
+  entries
 }
 
 fn Parser.entry(self, word: Str) -> Entry {

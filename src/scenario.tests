@@ -127,6 +127,14 @@ test "an entry can't be empty or a dash" {
   expect problem_in(opening + "take queue/saw {word}") == "5: expected one entry, and not '{word}'"
 }
 
+test "an appended entry can't begin with a hash, though it may have one" {
+  expect problem_in(opening + "append queue/saw {each("a,#5", "a,#", "a,#5,b", "a,b,#5")}")
+    == "5: an entry can't begin with '#'"
+  expect problem_in(opening + "append queue/saw #5") == "5: expected 'append SERVER/KEY ENTRIES'"
+  expect problem_in(opening + "append queue/saw no#6,b# #5,#6") == "none"
+  expect problem_in("set queue/saw a,#5\n{opening}write queue/saw b,#6") == "none"
+}
+
 test "a change is the request's one write of its cell" {
   change =
     each("add boards/ash 1", "subtract boards/ash 1", "append boards/ash a", "take boards/ash")
