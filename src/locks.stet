@@ -18,6 +18,7 @@ pub spec fn is_contested(locks: Locks, part: Part, key: Text) -> Bool {
   (part.writes.has(key) and (is_read or is_written)) or (looks_at(part, key) and is_written)
 }
 
+pub fn Locks.has_reader(self, key: Text) -> Bool { is_held(@readers, key) }
 pub fn Locks.has_writer(self, key: Text) -> Bool { is_held(@writers, key) }
 
 // Finds a cell that's locked against this part.

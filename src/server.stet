@@ -3,7 +3,7 @@ import ./lines { is_met, is_possible, is_receipt, is_written }
 import ./locks { Locks, count_of, is_contested, looks_at }
 import ./protocol {
   Attempt, Effect, Findings, KeyedReceipt, Message, Mismatch, Node, Outcome, Part, Reading, Timer,
-  Vote,
+  Value, Vote,
 }
 
 // All that survives a crash.
@@ -17,6 +17,9 @@ pub data Disk {
 
 // A vote that's on its way to the disk.
 pub data Draft { vote: Vote, locked: Part, asker: Node }
+
+// What became of a correction.
+pub type Verdict = made(was: Value) | locked
 
 pub type Server {
   pub readonly disk: Disk,
@@ -348,6 +351,17 @@ pub fn Server.restart(edit self) -> List<Effect> {
   }
 
   @disk.undecided.map((attempt, _) => Effect.start(Timer { wait: :outcome, attempt }))
+}
+
+// Sets or removes a cell, straight on the disk, unless an undecided attempt relies on that cell.
+pub fn Server.correct(edit self, key: Text, value: Value) -> Verdict {
+  was: Value = @disk.cells.get(key)
+
+  // The same value is no harm to a reader. But a writer may have committed already, and its write
+  // would then land on top of the correction.
+  if @locks.has_writer(key) or (@locks.has_reader(key) and value != was) { return :locked }
+  if value is some(text) { @disk.cells[key] = text } else { @disk.cells.swap_remove(key) }
+  :made(was)
 }
 
 // Repeats the vote on disk, or starts to write a first one. With no part to check, that's a no.

@@ -113,3 +113,51 @@ test "a cell that others only read is compared, even by a part that would write 
   expect server.vote_on(:prepare(attempt_at("b"), claiming("ash", "bob")))
     == :mismatched([Mismatch { key: "ash", check: :compare(:equal("free")), found: "sold" }])
 }
+
+test "a correction replaces, creates or removes one cell, and outlasts a crash" {
+  var server = stocked()
+  expect server.correct("oak", "split") == :made("free")
+  expect server.correct("elm", "free") == :made(none)
+  expect server.correct("elm", none) == :made("free")
+  expect server.correct("elm", none) == :made(none)
+  _ = server.restart()
+  expect server.disk.cells == Map.of_pairs([("oak", "split"), ("ash", "sold")])
+  expect server.vote_on(:prepare(attempt_at("a"), reading("oak")))
+    == :yes(Findings { readings: [Reading { key: "oak", value: "split" }] })
+}
+
+test "a locked cell can't be corrected from the yes until the outcome, even after a crash" {
+  var server = stocked(), comparing = Part {}, writing = Part {}
+  comparing.compares["oak"] = :equal("free")
+  writing.writes["oak"] = :put("free")
+  attempt = attempt_at("a")
+  value = each<Value>("split", none)
+  _ = server.receive(north, :prepare(attempt, each(comparing, reading("oak"), writing)))
+  expect server.correct("oak", value) == :locked
+  _ = server.wake(Timer { wait: :disk, attempt })
+  expect server.correct("oak", value) == :locked
+  _ = server.restart()
+  expect server.correct("oak", value) == :locked
+  expect server.disk.cells == stocked().disk.cells
+  expect server.correct("ash", value) == :made("sold")
+
+  _ = server.receive(north, :decide(attempt, each(Outcome.all)))
+  expect server.correct("oak", value) == :made("free")
+}
+
+test "a correction to the same value gets past a reader, but not a writer" {
+  var server = stocked()
+  _ = server.vote_on(:prepare(attempt_at("a"), reading("ash")))
+  _ = server.vote_on(:prepare(attempt_at("b"), claiming("oak", "bob")))
+  expect server.correct("ash", "sold") == :made("sold")
+  expect server.correct("oak", "free") == :locked
+}
+
+test "neither a no nor a yes that was lost in a crash holds up a correction" {
+  var server = stocked()
+  expect server.vote_on(:prepare(attempt_at("a"), claiming("ash", "ann"))) is some(:mismatched(_))
+  _ = server.receive(north, :prepare(attempt_at("b"), claiming("oak", "bob")))
+  expect server.correct("ash", "free") == :made("sold")
+  _ = server.restart()
+  expect server.correct("oak", "split") == :made("free")
+}
