@@ -92,6 +92,7 @@ that begins with `#` starts a comment. Declare a node before you name it. `recov
 |-|-|
 | `server NAME...`, `counter NAME...` | Declares nodes |
 | `set SERVER/KEY VALUE` | Opening stock |
+| `set SERVER/KEY VALUE at MS` | A correction: the server sets the cell then, or removes it with `-` |
 | `request NAME from COUNTER at MS` | A request, made of the lines below that follow it |
 | `compare SERVER/KEY VALUE` | Commit only if the cell holds this |
 | `compare SERVER/KEY at least AMOUNT`, or `at most` | Commit only if it holds that much, in that unit. Equal passes |

@@ -4,9 +4,11 @@ part origins, retries
 
 import ./counter { AttemptLimit, Counter }
 import ./lines { comes_true }
-import ./protocol { Attempt, Effect, Message, Node, Outcome, Part, Report, Request, Timer, Vote }
+import ./protocol {
+  Attempt, Effect, Message, Node, Outcome, Part, Report, Request, Timer, Value, Vote,
+}
 import ./recovery { Recovery }
-import ./server { Server, is_applied, is_true_vote, names_the_failures }
+import ./server { Server, Verdict, is_applied, is_true_vote, names_the_failures }
 import ./tally
 
 pub data Packet { from: Node, to: Node, message: Message }
@@ -360,6 +362,11 @@ pub fn Cluster.wake(edit self, node: Node, timer: Timer) -> List<Job> {
   }
 
   @traffic.post(node, effects)
+}
+
+// A correction is keyed in at the server itself, so it needs no counter and no message.
+pub fn Cluster.correct(edit self, name: Text, key: Text, value: Value) -> Verdict {
+  @servers[name].correct(key, value)
 }
 
 // The node loses all that isn't on a disk.

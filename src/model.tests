@@ -65,6 +65,7 @@ fn Model.observe(edit self, now: Int, happening: Happening) {
     }
     :lost(packet) | :unheard(packet) => @check_packet(now, packet)
     :crashed(:recovery) | :restarted(_) | :turned_away(_, _) => {}
+    :keyed_in(_, _) | :missed(_) => panic("no run here has a correction")
   }
 }
 

@@ -1,5 +1,5 @@
-// A scenario is a yard's nodes, its opening stock, its requests and the faults that befall them.
-// README.md describes the text.
+// A scenario is a yard's nodes, its opening stock, its requests and corrections, and the faults
+// that befall them. README.md describes the text.
 import ./amount { Amount }
 import ./counter { AttemptLimit }
 import ./lines { Change, Comparison, Write }
@@ -9,7 +9,10 @@ import ./queue { Entries, Entry }
 pub type Millis = Int where 0 <= it <= 0xffff_ffff
 pub type Percent = Int where 0 <= it <= 100
 
-pub type Action = submit(counter: Text, Request) | crash(Node) | restart(Node)
+// A cell's true value, which is keyed in at its server.
+pub data Correction { server: Text, key: Text, value: Value }
+
+pub type Action = submit(counter: Text, Request) | correct(Correction) | crash(Node) | restart(Node)
 pub data Event { at: Millis, action: Action }
 
 // What happens to the messages that are sent on one link from `from` until just before `until`.
@@ -110,6 +113,9 @@ fn Parser.read_line(edit self, line: Str) {
     ["server", _, ..] => for name in words[1..] { @add_server(name) }
     ["counter", _, ..] => for name in words[1..] { @add_counter(name) }
     ["set", cell, value] => @set(cell, value)
+    ["set", cell, value, "at", at] => @add_event(at, :correct(@correction(cell, value)))
+    ["set", _, _, "at", ..] | ["set", _, "at", _] =>
+      fail @invalid("expected 'set SERVER/KEY VALUE at MS'")
     ["request", name, "from", counter, "at", at] => @start_request(name, counter, at)
     ["compare", cell, value] => @add_item(cell, :compare(:equal(value_of(value))))
     ["compare", cell, "at", "least", least] => @add_item(cell, :compare(:at_least(@amount(least))))
@@ -223,6 +229,11 @@ fn Parser.cell(self, word: Str) -> (Text, Text) {
   if key.is_empty() { fail @invalid("expected SERVER/KEY, and not '{word}'") }
   if not @scenario.stock.has(server) { fail @invalid("there's no server named '{server}'") }
   (server, key)
+}
+
+fn Parser.correction(self, cell: Str, value: Str) -> Correction {
+  (server, key) = @cell(cell)
+  Correction { server, key, value: value_of(value) }
 }
 
 fn Parser.find_node(self, name: Str) -> Node? {

@@ -19,6 +19,8 @@ const everything = """
     take queue/sander b
   crash north at 8
   restart recovery at 9
+  set boards/oak split at 9
+  set queue/1 - at 0
   delay north to queue by 400 from 1 until 2
   drop north to queue from 3 until 4
   latency 1 to 9
@@ -48,6 +50,8 @@ test "every kind of line" {
     Event { at: 7, action: :submit("north", Request { name: "a", parts }) },
     Event { at: 8, action: :crash(:counter("north")) },
     Event { at: 9, action: :restart(:recovery) },
+    Event { at: 9, action: :correct(Correction { server: "boards", key: "oak", value: "split" }) },
+    Event { at: 0, action: :correct(Correction { server: "queue", key: "1", value: none }) },
   ]
   expect scenario.network.faults[(:counter("north"), :server("queue"))] == [
     LinkFault { from: 1, until: 2, harm: :delay(400) },
@@ -78,6 +82,20 @@ expect problem_in("set north/oak free") == "3: there's no server named 'north'"
 expect problem_in("set boards/oak -") == "3: a cell that isn't set is missing already"
 expect problem_in("set boards/oak a\nset boards/oak b") == "4: 'boards/oak' is set twice"
 expect problem_in("request a from queue at 0") == "3: there's no counter named 'queue'"
+
+expect problem_in("set boards/oak {each("", "a b", "a on 5")}")
+  == "3: expected 'set SERVER/KEY VALUE'"
+
+expect problem_in("set boards/oak {each("a at", "at 5", "a at 5 ms", "a at #5")}")
+  == "3: expected 'set SERVER/KEY VALUE at MS'"
+
+expect problem_in("set boards/oak a at {each("-1", "4294967296")}").starts_with("3: expected milli")
+expect problem_in("set oak free at 5") == "3: expected SERVER/KEY, and not 'oak'"
+expect problem_in("set north/oak free at 5") == "3: there's no server named 'north'"
+expect problem_in("set boards/oak at at 5\nset boards/oak at\nset boards/oak at at 5") == "none"
+
+expect problem_in(opening + "set boards/oak a at 5\nread boards/oak")
+  == "6: this line has to follow a request"
 
 expect problem_in("request a from north at 0\n\nloss 1")
   == "3: the request has nothing to compare, read or write"

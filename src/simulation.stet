@@ -3,7 +3,8 @@ import random
 import ./cluster { Announcement, Cluster, Job, Packet }
 import ./link { Link }
 import ./protocol { Node, Request, Timer }
-import ./scenario { Action, Network, Scenario }
+import ./scenario { Action, Correction, Network, Scenario }
+import ./server { Verdict }
 
 const disk_ms = 2
 
@@ -14,6 +15,8 @@ const run_patience = 2000
 pub type Happening =
   | submitted(counter: Text, Request)
   | turned_away(counter: Text, Request)  // The counter is down.
+  | keyed_in(Correction, Verdict)
+  | missed(Correction)  // The server is down.
   | crashed(Node)
   | restarted(Node)
   | announced(Announcement)
@@ -96,6 +99,7 @@ fn World.life(self, node: Node) -> Int { @crash_counts.get(node) else 0 }
 fn World.perform(edit self, step: Step) {
   match step {
     :scripted(:submit(counter, request)) => @submit(counter, request)
+    :scripted(:correct(correction)) => @correct(correction)
     :scripted(:crash(node)) => @crash(node)
     :scripted(:restart(node)) => @restart(node)
     :arrive(packet, is_last_copy) => @arrive(packet, is_last_copy)
@@ -109,6 +113,15 @@ fn World.submit(edit self, counter: Text, request: Request) {
   } else {
     @happenings.push(:submitted(counter, request))
     @begin(@cluster.submit(counter, request))
+  }
+}
+
+fn World.correct(edit self, correction: Correction) {
+  if @down.has(:server(correction.server)) {
+    @happenings.push(:missed(correction))
+  } else {
+    verdict = @cluster.correct(correction.server, correction.key, correction.value)
+    @happenings.push(:keyed_in(correction, verdict))
   }
 }
 

@@ -13,6 +13,10 @@ pub fn describe(at: Int, happening: Happening, with_messages: Bool) -> Text {
     :submitted(counter, request) =>
       "{counter} sends {request.name} to {request.parts.keys().join(", ")}"
     :turned_away(counter, request) => "{counter} is down, and can't send {request.name}"
+    :keyed_in(it, :made(was)) =>
+      "{it.server} sets {it.key} to {value_text(it.value)} (was {value_text(was)})"
+    :keyed_in(it, :locked) => "{it.server} has {it.key} locked, and can't set it"
+    :missed(it) => "{it.server} is down, and can't set {it.key}"
     :crashed(node) => "{node_name(node)} crashes"
     :restarted(node) => "{node_name(node)} restarts"
     :announced(announcement) => announcement_text(announcement)
