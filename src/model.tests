@@ -1,12 +1,13 @@
 // Checks whole runs against the spec's words. The model is one plain table of cells, which takes
-// the committed requests one at a time, and it calls none of the nodes' rules. Beside it, a model
-// of each server says what every vote has to be, down to the values in it.
+// the committed requests and the corrections one at a time, and it calls none of the nodes' rules.
+// Beside it, a model of each server says what every vote has to be, down to the values in it.
 import random
 import ./cluster { Cluster, Packet }
 import ./generate
 import ./line_model
 import ./protocol { Attempt, Findings, KeyedReceipt, Node, Report, Request, Vote }
-import ./scenario { Scenario }
+import ./scenario { Correction, Event, Scenario }
+import ./server { Verdict }
 import ./server_model { ServerModel }
 import ./simulation { Ending, Happening }
 import ./summary
@@ -20,7 +21,9 @@ type Model {
   tasks: Map<Text, Task> = Map(),
   cells: Map<(Text, Text), Text> = Map(),
   servers: Map<Text, ServerModel> = Map(),
+  down_servers: Set<Text> = Set(),
   requests: Map<Text, Request> = Map(),
+  corrections: List<(Int, Correction, Verdict?)> = [],  // There's no verdict if the server is down.
   reports: Map<Attempt, Report> = Map(),
   committed: Set<Text> = Set(),
   told_votes: Map<(Text, Attempt), Vote> = Map(),
@@ -55,7 +58,13 @@ fn Model.observe(edit self, now: Int, happening: Happening) {
       if said.from is :counter(counter) { @end_attempt(counter, said.report) }
     }
     :crashed(:counter(name)) => @tasks.retain((_, task) => task.counter != name)
-    :crashed(:server(name)) => @servers[name].crash(now)
+    :crashed(:server(name)) => {
+      @servers[name].crash(now)
+      @down_servers.add(name)
+    }
+    :restarted(:server(name)) => { @down_servers.swap_remove(name) }
+    :keyed_in(correction, verdict) => @correct(now, correction, verdict)
+    :missed(correction) => @correct(now, correction, none)
     :delivered(packet) => {
       @check_packet(now, packet)
       if packet.to is :server(name) { @servers[name].receive(now, packet.message) }
@@ -65,7 +74,6 @@ fn Model.observe(edit self, now: Int, happening: Happening) {
     }
     :lost(packet) | :unheard(packet) => @check_packet(now, packet)
     :crashed(:recovery) | :restarted(_) | :turned_away(_, _) => {}
-    :keyed_in(_, _) | :missed(_) => panic("no run here has a correction")
   }
 }
 
@@ -108,6 +116,25 @@ fn Model.check_packet(edit self, now: Int, packet: Packet) {
 
 fn Model.write(edit self, server: Text, key: Text, value: Text?) {
   if value is some(text) { @cells[(server, key)] = text } else { @cells.swap_remove((server, key)) }
+}
+
+// A correction that's made comes after every commit that has been reported, and before the rest.
+fn Model.correct(edit self, now: Int, correction: Correction, verdict: Verdict?) {
+  Correction { server, key, value } = correction
+  @corrections.push((now, correction, verdict))
+  expect (verdict is none) == @down_servers.has(server)
+  if verdict is not none { expect verdict == @servers[server].correct(key, value) }
+  if verdict is some(:made(was)) {
+    expect was == @cells.get((server, key))
+    @write(server, key, value)
+  }
+}
+
+// Each correction that was due has had its one turn, on time and in the file's order.
+fn Model.compare_with_corrections(self, plan: Scenario, end: Int) {
+  due = plan.events.filter(event => event.action is :correct(_) and event.at <= end)
+  expect due.sorted_by(event => event.at)
+    == @corrections.map(((at, correction, _)) => Event { at, action: :correct(correction) })
 }
 
 // No commit releases a lock before its first report, so the reports give an order for the commits.
@@ -270,7 +297,9 @@ fn audit_any(text: Str, seed: u64) -> Model {
   plan = scenario.parse(text)
   var model = Model.new(plan)
   ending = simulation.run(plan, seed, (now, happening) => model.observe(now, happening))
-  model.compare_with_disks(ending.stopped_at else Int.max_value(), ending.cluster)
+  end = ending.stopped_at else Int.max_value()
+  model.compare_with_disks(end, ending.cluster)
+  model.compare_with_corrections(plan, end)
   model.compare_with_summary(plan, ending)
   for _, server in ending.cluster.servers {
     for attempt, _ in server.disk.votes {
@@ -317,7 +346,9 @@ fn audit_stop(text: Str, seed: u64, whole: Model, stop_at: Int) -> Model {
     expect fate.starts_with("undecided") or is_borne_out(fate, whole.fates[name])
   }
 
-  if stopped.is_settled and stopped.requests.size == whole.requests.size {
+  has_had_everything = stopped.requests.size == whole.requests.size
+    and stopped.corrections.size == whole.corrections.size
+  if stopped.is_settled and has_had_everything {
     for name, server in stopped.servers { expect server.cells == whole.servers[name].cells }
   }
 
@@ -326,15 +357,17 @@ fn audit_stop(text: Str, seed: u64, whole: Model, stop_at: Int) -> Model {
 
 const nodes: List<Text> = ["a", "b", "c", "north", "south", "recovery"]
 
-// Whether a scramble's requests have only fixed words, or amounts and queues too.
-type Mix = fixed | with_changes
+// Whether a scramble's requests have only fixed words, or amounts and queues too. The last has
+// corrections as well.
+type Mix = fixed | with_changes | with_corrections
 
 // Several counters fight over six cells at once, while any node may crash and any link may stall.
 fn scramble(seed: u64, mix: Mix = :fixed) -> Text {
   var rng = random.new(seed), text = "server a b c\ncounter north south\nset a/x 1\n"
   text.add("latency 0 to {rng.below(12)}\nloss {rng.below(40)}\nduplicate {rng.below(40)}\n")
-  if mix == :with_changes { text.add("set b/x 3\nset a/y 1,2\nset b/y 2,1,2\n") }
+  if mix != :fixed { text.add("set b/x 3\nset a/y 1,2\nset b/y 2,1,2\n") }
   span = 1 + rng.below(2000)
+  var corrections = ""
   for number in 0..rng.between(1, 12) {
     counter = nodes[rng.between(3, 4)]
     at = rng.below(span)
@@ -345,7 +378,13 @@ fn scramble(seed: u64, mix: Mix = :fixed) -> Text {
     text.add("request r{number} from {counter} at {at}\n")
     items = ["compare", "read", "write", "write"]
     for cell in rng.sample(["a/x", "a/y", "b/x", "b/y", "c/x", "c/y"], rng.between(1, 3)) {
-      if mix == :with_changes and rng.chance(0.85) {
+      // These come while the request may be under way.
+      while mix == :with_corrections and rng.chance(0.5) {
+        value = ["-", "1", "2", "3", "2,1"][rng.below(5)]
+        corrections.add("set {cell} {value} at {at + rng.below(80)}\n")
+      }
+
+      if mix != :fixed and rng.chance(0.85) {
         text.add(change_lines(edit rng, cell))
         continue
       }
@@ -368,7 +407,7 @@ fn scramble(seed: u64, mix: Mix = :fixed) -> Text {
   }
 
   if rng.chance(0.3) { text.add("crash north at {span + 300}\n") }
-  text
+  text + corrections
 }
 
 // An x is mostly used as a count, and a y as a queue.
@@ -428,6 +467,21 @@ test "the scrambles with changes reach each one's commit and its failure" {
   }
 
   expect fates.contains("can't add")
+}
+
+test "the scrambles with corrections reach each thing that can become of one" {
+  var made = 0, locked = 0, missed = 0
+  for seed in 0..100 {
+    for (_, _, verdict) in audit(scramble(u64(seed), :with_corrections), u64(seed)).corrections {
+      match verdict {
+        some(:made(_)) => made += 1
+        some(:locked) => locked += 1
+        none => missed += 1
+      }
+    }
+  }
+
+  expect made >= 100 and locked >= 100 and missed >= 10
 }
 
 test "of three counters that race for one board, exactly one gets it" (seed: u64) {
@@ -624,6 +678,32 @@ test "no queue entry is lost, reordered or given twice" (seed: u64) {
   if model.servers["a"].cells.get("saw") is some(left) { given.push(left) }
   expect given.join(",") == joined.join(",")
   expect (model.servers["b"].cells.get("count") else "0") == "{model.committed.size}"
+}
+
+test "a board may be corrected at any moment of a cut, and the cut is never made on too little" {
+  fault = each("", "crash north at 1", "crash north at 1\nrestart boards at 50")
+  for at in 0..220 {
+    text = """
+      server boards queue
+      counter north south
+      set boards/oak 2400mm
+      request table from north at 0
+      subtract boards/oak 600mm
+      append queue/saw table
+      {fault}
+      set boards/oak 500mm at {at}
+      restart boards at 300
+      request look from south at 400
+      read boards/oak
+      """
+    model = audit(text, 1)
+    look = model.reports[Attempt { request: "look", number: 1, servers: ["boards"] }]
+    is_made = model.corrections[0].2 is some(:made(_))
+    expect vote_text(look.votes["boards"]) == "yes, oak is {if is_made { 500 } else { 1800 }}mm"
+
+    // The request reaches the server at 5 ms, just after any correction of that time.
+    expect model.committed.has("table") == (at > 5)
+  }
 }
 
 test "one sold board doesn't hold up the other orders for the queue" {

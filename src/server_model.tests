@@ -1,10 +1,11 @@
-// Works out what each server should have voted and written, from the messages that it was given
-// and the times of its crashes. It follows NOTES.md, and calls none of the nodes' rules.
+// Works out what each server should have voted and written, from the messages and corrections that
+// it was given and the times of its crashes. It follows NOTES.md, and calls none of the nodes'
+// rules.
 import ./line_model
 import ./protocol {
   Attempt, Findings, KeyedReceipt, Message, Mismatch, Outcome, Part, Reading, Vote,
 }
-import ./server { Disk }
+import ./server { Disk, Verdict }
 
 const disk_ms = 2
 
@@ -29,6 +30,18 @@ pub fn ServerModel.receive(edit self, now: Int, message: Message) {
 // A scripted crash comes before a write that would finish in the same millisecond.
 pub fn ServerModel.crash(edit self, now: Int) {
   @ballots.retain((_, ballot) => ballot.on_disk_at < now)
+}
+
+pub fn ServerModel.correct(edit self, key: Text, value: Text?) -> Verdict {
+  was: Text? = @cells.get(key)
+  for _, ballot in @ballots {
+    if ballot.outcome is not none or ballot.allowed[0] is not :yes(_) { continue }
+    if ballot.part.writes.has(key) { return :locked }
+    if keys_of(ballot.part).has(key) and value != was { return :locked }
+  }
+
+  if value is some(text) { @cells[key] = text } else { @cells.swap_remove(key) }
+  :made(was)
 }
 
 pub fn ServerModel.check_vote(self, now: Int, attempt: Attempt, vote: Vote) {
