@@ -29,3 +29,9 @@ play 1 'if (i == 0) print "server b d\nattempts 1\ncrash d at 0\nrestart d at 25
 play 150000 'print "counter c" i "\nrequest r" i " from c" i " at " i "\nwrite a/" i " 1"'
 play 150000 't = 100 * i; print "request r" i " from c at " t "\nwrite a/saw " i;
   print "drop c to a from " t " until " t + 1 "\ndelay c to a by 3 from " t " until " t + 50'
+
+# Each is followed by a correction of its locked cell, and one of a cell that's free.
+play 150000 'print "request r" i " from c at 0\nwrite a/" i " 1";
+  print "set a/" i " 2 at 10\nset a/free" i " 2 at 10"'
+test "$(grep -c 'locked, and' out)" = 150000
+test "$(grep -cE '^  a/free[0-9]+ +2$' out)" = 150000
