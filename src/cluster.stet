@@ -8,7 +8,7 @@ import ./protocol {
   Attempt, Effect, Message, Node, Outcome, Part, Report, Request, Timer, Value, Vote,
 }
 import ./recovery { Recovery }
-import ./server { Server, Verdict, is_applied, is_true_vote, names_the_failures }
+import ./server { Server, Verdict, is_applied, is_corrected, is_true_vote, names_the_failures }
 import ./tally
 
 pub data Packet { from: Node, to: Node, message: Message }
@@ -40,11 +40,18 @@ pub type Cluster {
     every name, server in old @servers { only_moves_on(server, @servers[name]) }
   }
 
-  // Only a message can change a cell, or cast a vote. `deliver` says how.
-  claim every method except [deliver, deliver_to_server] {
+  // Only a message or a correction can change a cell, so no crash does. `deliver` and `correct` say
+  // how.
+  claim every method except [deliver, deliver_to_server, correct] {
     every name, server in @servers {
       identical(server.disk.cells, (old @servers)[name].disk.cells)
-        and every attempt, _ in server.drafts { (old @servers)[name].drafts.has(attempt) }
+    }
+  }
+
+  // Only a message can cast a vote.
+  claim every method except [deliver, deliver_to_server] {
+    every name, server in @servers {
+      every attempt, _ in server.drafts { (old @servers)[name].drafts.has(attempt) }
     }
   }
 
@@ -366,7 +373,23 @@ pub fn Cluster.wake(edit self, node: Node, timer: Timer) -> List<Job> {
 
 // A correction is keyed in at the server itself, so it needs no counter and no message.
 pub fn Cluster.correct(edit self, name: Text, key: Text, value: Value) -> Verdict {
-  @servers[name].correct(key, value)
+  claim is_corrected((old @servers)[name], @servers[name], key, value, result)
+  claim every other, server in @servers {
+    if other != name { identical(server, (old @servers)[other]) }
+  }
+
+  claim identical(self, Cluster { ..old self, servers: @servers })
+
+  verdict = @servers[name].correct(key, value)
+
+  // As in `deliver`, what was true still is.
+  proof truths_last(old @servers, @servers)
+  proof turns_last(old @servers, @servers)
+  prove every _, sent in @traffic.packets {
+    is_true_message(@servers, sent.from, sent.to, sent.message)
+  }
+
+  verdict
 }
 
 // The node loses all that isn't on a disk.

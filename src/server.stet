@@ -183,6 +183,13 @@ spec fn is_locked_out(disk: Disk, drafts: Map<Attempt, Draft>, part: Part) -> Bo
   }
 }
 
+// An undecided attempt has locked this cell for comparing or reading.
+spec fn is_looked_at(disk: Disk, drafts: Map<Attempt, Draft>, key: Text) -> Bool {
+  any attempt: Attempt {
+    locked_by(disk, drafts, attempt) is some(other) and looks_at(other, key)
+  }
+}
+
 // This cell is the reason: the part and an undecided attempt both use it, and one of them writes
 // it.
 spec fn is_locked_against(disk: Disk, drafts: Map<Attempt, Draft>, part: Part, key: Text) -> Bool {
@@ -214,6 +221,30 @@ pub spec fn is_applied(part: Part, before: Map<Text, Text>, after: Map<Text, Tex
     } else {
       after.get(key) == before.get(key)
     }
+  }
+}
+
+// A correction is refused just if the cell is locked against it, and then nothing changes.
+// Otherwise the value is on disk, and nothing else changes.
+pub spec fn is_corrected(
+  before: Server,
+  after: Server,
+  key: Text,
+  value: Value,
+  verdict: Verdict,
+) -> Bool {
+  is_locked = is_about_to_change(before.disk, before.drafts, key)
+    or (is_looked_at(before.disk, before.drafts, key) and value != before.disk.cells.get(key))
+
+  match verdict {
+    :locked => is_locked and identical(after, before)
+    :made(was) => not is_locked
+      and was == before.disk.cells.get(key)
+      and identical(after.disk, Disk { ..before.disk, cells: after.disk.cells })
+      and identical(after.drafts, before.drafts)
+      and every cell: Text {
+        after.disk.cells.get(cell) == if cell == key { value } else { before.disk.cells.get(cell) }
+      }
   }
 }
 
@@ -355,6 +386,25 @@ pub fn Server.restart(edit self) -> List<Effect> {
 
 // Sets or removes a cell, straight on the disk, unless an undecided attempt relies on that cell.
 pub fn Server.correct(edit self, key: Text, value: Value) -> Verdict {
+  claim is_corrected(old self, self, key, value, result)
+
+  // No cell that an undecided attempt compared, read or means to write changes under it.
+  claim every attempt: Attempt {
+    if locked_by(@disk, @drafts, attempt) is some(part) {
+      every used: Text {
+        if looks_at(part, used) or part.writes.has(used) {
+          @disk.cells.get(used) == (old @disk).cells.get(used)
+        }
+      }
+    }
+  }
+
+  // Nor is an earlier attempt's write left to land on a correction.
+  claim if result is :made(_) { not is_about_to_change(@disk, @drafts, key) }
+
+  // The counts stand for the attempts that hold the locks.
+  proof counts_find_the_holders(self, Part {}, key)
+
   was: Value = @disk.cells.get(key)
 
   // The same value is no harm to a reader. But a writer may have committed already, and its write
@@ -414,6 +464,7 @@ proof fn counts_find_the_holders(server: Server, asked: Part, key: Text) {
     == is_locked_against(server.disk, server.drafts, asked, key)
   claim (count_of(server.locks.writers, key) > 0)
     == is_about_to_change(server.disk, server.drafts, key)
+  claim (count_of(server.locks.readers, key) > 0) == is_looked_at(server.disk, server.drafts, key)
 
   prove (count_of(server.locks.readers, key) > 0)
     == ((any _, part in server.disk.undecided { looks_at(part, key) })
