@@ -446,8 +446,6 @@ fn Server.judge(self, part: Part) -> Vote {
   // So the lines that are skipped are just those on a cell that may be about to change.
   prove every key: Text {
     (count_of(@locks.writers, key) > 0) == is_about_to_change(@disk, @drafts, key)
-  } by {
-    counts_find_the_holders(self, part, key)
   }
 
   // A failed comparison or change comes first, since a no for a lock invites another try.
