@@ -83,6 +83,31 @@ A change is the request's one write of its cell, and locks it as a write does. S
 one queue at the same moment take turns, by retrying. All that this page says of a failed comparison
 is true of a failed change too. NOTES.md says just what an amount and a queue are.
 
+## Corrections
+
+When a board turns out to be split, or a recount disagrees, `set SERVER/KEY VALUE at MS` keys the
+true value in at the server itself. This *correction* replaces or creates the cell, or removes it
+with `-`. It needs no counter or message, and is on disk at once. In examples/split-board.txt:
+
+    request table from north at 0
+      subtract boards/oak 600mm
+    set boards/oak 1500mm at 10
+    set boards/oak 1500mm at 100
+
+The first correction is refused, because the table has been promised its cut from that board:
+
+          0 ms  north sends table to boards
+         10 ms  boards has oak locked, and can't set it
+         12 ms  north: table committed
+                  boards: yes, oak becomes 1800mm
+        100 ms  boards sets oak to 1500mm (was 1800mm)
+
+A cell stays locked until its server learns the outcome, which is a little after the report. Setting
+it to the value that it holds already is allowed, unless it's locked for writing. A server that's
+down makes no correction either: `boards is down, and can't set oak`. A refused correction is never
+tried again, so key it in afresh. A correction has no row under "Requests", and doesn't itself
+affect the exit code.
+
 ## Scenarios
 
 Times are simulated milliseconds. A value is one word, and `-` is a cell that doesn't exist. A word
@@ -116,8 +141,8 @@ comment, so that takes the front entry.
 
 ## What's proved
 
-These hold for any number of nodes, and any order of deliveries, losses, repeats, timeouts and
-crashes. The claims about all the nodes together are in src/cluster.stet and its parts,
+These hold for any number of nodes, and any order of deliveries, losses, repeats, timeouts, crashes
+and corrections. The claims about all the nodes together are in src/cluster.stet and its parts,
 src/origins.stet and src/retries.stet.
 
 - Every outcome that's announced, or that a server acts on, is "committed" exactly when every
@@ -128,8 +153,9 @@ src/origins.stet and src/retries.stet.
   every vote is on disk.
 - No vote on disk ever changes. Once a no is forced on any server's disk, no attempt at that request
   ever commits, and no server votes on a later one.
-- A server's cells change only when it first learns that an attempt has committed, and then by
-  exactly the writes that the submitted request has for it.
+- Apart from corrections, a server's cells change only when it first learns that an attempt has
+  committed, and then by exactly the writes that the submitted request has for it. No crash changes
+  them.
 - If one comparison has failed on any server's disk, no attempt at that request ever commits. So it
   changes no cell on any server.
 - At most one attempt at a request commits, so no request is carried out twice.
@@ -141,6 +167,11 @@ src/origins.stet and src/retries.stet.
   it was, and no other undecided attempt there writes a cell that it uses.
 - A yes says what each of its part's changes will do, and the commit does just that to the cell.
   Changes are among the writes above, so a server makes them once, and never for an abort.
+- A correction that's made puts its value on disk, gives the value that was there, and changes
+  nothing else on any node. So later votes go by that value, until a commit or another correction
+  changes it. No earlier yes is left to overwrite it.
+- A server refuses a correction just if an undecided attempt has the cell locked for writing, or has
+  compared or read it and the value differs. Then nothing changes.
 
 What one line does to one cell is proved in src/lines.stet, for any text that the cell may hold.
 
@@ -166,12 +197,12 @@ Each node is also proved to take its next step, by the claims in its own file.
   to every involved server on the last vote, and repeats it to a server that asks later. Before
   that, it answers a server that asks just if it holds that server's yes and a no.
 
-The proofs begin at the request that the cluster is given, and end at its disks, messages and
-announcements. One more, in src/summary.stet, says that the outcome in a request's final fate is the
-one that the disks give for an attempt. With a vote missing, it's "aborted" only for a failed
-comparison or a forced no. An attempt with one of those, or with every yes on disk, is never called
-undecided. Finding each request's last attempt is only tested. That no two requests have the same
-name is checked at run time, by the parser and again on each submission.
+The proofs begin at the request or correction that the cluster is given, and end at its disks,
+messages and announcements. One more, in src/summary.stet, says that the outcome in a request's
+final fate is the one that the disks give for an attempt. With a vote missing, it's "aborted" only
+for a failed comparison or a forced no. An attempt with one of those, or with every yes on disk, is
+never called undecided. Finding each request's last attempt is only tested. That no two requests
+have the same name is checked at run time, by the parser and again on each submission.
 
 ## What's only tested
 
@@ -183,13 +214,15 @@ recovery node stays down, and ones with few attempts.
   every lock released once the faults end, and every attempt that got a vote is reported.
 - That they also add up while a server stays down: a refused attempt keeps nothing locked on a
   server that recovery can talk to, if it can also talk to one that voted no.
-- That a whole run equals its committed requests taken one at a time. So, over a whole run with
-  counters that race, the cuts add up to what a board has lost, and each entry is given just once.
+- That a whole run equals its committed requests and the corrections that were made, taken one at a
+  time. So, over a whole run with counters that race and no corrections, the cuts add up to what a
+  board has lost, and each entry is given just once.
 - The rest of what ends a run: which attempt a fate is about, whether an abort is still open to a
   retry, the waiting servers, the cells, and whether it counts as settled.
 - That a fate which a stopped run prints for a request that it has sent is either "undecided" or
   the one that the whole run gives, apart from the votes that it gives as missing.
 - The order in which a vote lists its changes and its failures, and the changes in a committed row.
+- That each correction has one turn, at its time, and isn't made by a server that's down.
 - Reading scenarios, the simulated clock and network, the timeline's words and the exit codes.
 
 ## What the simulation assumes
