@@ -141,39 +141,44 @@ comment, so that takes the front entry.
 
 ## What's proved
 
-These hold for any number of nodes, and any order of deliveries, losses, repeats, timeouts, crashes
-and corrections. The claims about all the nodes together are in src/cluster.stet and its parts,
-src/origins.stet and src/retries.stet.
+These rules hold for any number of nodes, and any order of deliveries, losses, repeats, timeouts,
+crashes and corrections. They cover the nodes' disks, messages and announcements. Reading the
+scenario, running the clock and the network, and printing are only tested.
 
-- Every outcome that's announced, or that a server acts on, is "committed" exactly when every
-  server that the request has a part for has a yes on disk. Every vote that's sent or reported is
-  on its server's disk, and a report leaves no involved server's vote out.
-- A server with a yes on disk keeps that part's locks until it makes the writes, unless some
-  involved server has a no on disk for that attempt. A server that voted no is told nothing until
-  every vote is on disk.
-- No vote on disk ever changes. Once a no is forced on any server's disk, no attempt at that request
-  ever commits, and no server votes on a later one.
+A *part* is a request's lines for one server. A server *locks* a part's cells from its yes until it
+learns the outcome, which can be long after the timeline reports it.
+
+All the nodes together (src/cluster.stet, src/origins.stet and src/retries.stet):
+
+- An outcome that's announced, or that a server acts on, is "committed" exactly when every involved
+  server has a yes on disk.
+- Every vote that's sent or reported is on its server's disk, and a report leaves no vote out.
+- A server with a yes on disk keeps its locks until it makes the writes, unless some involved server
+  has a no on disk for that attempt. A server that voted no is told nothing until every vote is on
+  disk.
+- No vote on disk ever changes. Once a forced no is on any disk, no attempt at that request ever
+  commits, and no server votes on a later one.
 - Apart from corrections, a server's cells change only when it first learns that an attempt has
-  committed, and then by exactly the writes that the submitted request has for it. No crash changes
-  them.
-- If one comparison has failed on any server's disk, no attempt at that request ever commits. So it
-  changes no cell on any server.
+  committed, and then by exactly the request's writes for that server. No crash changes them.
+- Once a failed comparison is on any disk, no attempt at that request ever commits. So it changes no
+  cell on any server.
 - At most one attempt at a request commits, so no request is carried out twice.
-- A yes has each value that the request reads on that server. A vote on a part names every
-  comparison that fails there on a cell that no undecided attempt has locked for writing, and no
-  others. The values are those that the cells held when it voted. A no for a lock is cast only if
-  there's no such failure, and names a cell that an undecided attempt has locked against it.
-- From a yes until that server learns the outcome, what it compared, read or will change stays as
-  it was, and no other undecided attempt there writes a cell that it uses.
-- A yes says what each of its part's changes will do, and the commit does just that to the cell.
-  Changes are among the writes above, so a server makes them once, and never for an abort.
+- A yes gives each value that its part reads, as the cell held it when the server voted.
+- Unless it's forced, a vote names just the comparisons that fail, with the values that it found. It
+  skips any cell that another attempt has locked for writing. A no for a lock is cast only if none
+  fails, and names a cell whose lock is really in the way.
+- While a part has its locks, what it compared, read or will change stays as it was, and no other
+  attempt has one of those cells locked for writing.
+- A yes says what each of its changes will do, and the commit does just that, once. An abort makes
+  none of them.
 - A correction that's made puts its value on disk, gives the value that was there, and changes
-  nothing else on any node. So later votes go by that value, until a commit or another correction
-  changes it. No earlier yes is left to overwrite it.
-- A server refuses a correction just if an undecided attempt has the cell locked for writing, or has
-  compared or read it and the value differs. Then nothing changes.
+  nothing else on any node. New votes go by that value until a commit or another correction changes
+  it. No yes that this server has already cast can overwrite it, but a request that's still on its
+  way there can, even one that was sent before the correction.
+- A server that's up refuses a correction exactly when the cell is locked for writing, or is locked
+  for comparing or reading and the value differs. Then nothing changes.
 
-What one line does to one cell is proved in src/lines.stet, for any text that the cell may hold.
+What one line does to one cell, whatever text the cell holds (src/lines.stet):
 
 - `at least`, `at most` and each change fail exactly when the table above and NOTES.md say so.
 - Nothing is overdrawn: a subtraction is made only on a cell that holds at least that much of that
@@ -181,28 +186,33 @@ What one line does to one cell is proved in src/lines.stet, for any text that th
 - An append keeps every entry in its place, and puts its own behind them, from the place that it
   gave. A take removes just the entry that it gives, and keeps the rest in order.
 
-Each node is also proved to take its next step, by the claims in its own file.
+What each node does when it's handed a request, a message or a timeout (in that node's own file).
+That it is handed them, and so that a request ever finishes, is only tested.
 
 - A counter sends each server its part, asks the silent ones again on a timeout, and announces the
-  outcome to them all on the last vote. It tries again after a lock, up to its limit. One request
-  never disturbs its work on another, and a crash leaves it with nothing.
-- While votes are missing, a counter or the recovery node tells each server whose yes it holds of
-  the abort on the first no, and each later yes as it arrives.
+  outcome to them all on the last vote. If every no was for a lock, it tries again, up to its limit.
+  One request never disturbs its work on another, and a crash leaves it with nothing.
+- A no doesn't wait for the missing votes. On the first no, a counter or the recovery node sends the
+  abort to each server whose yes it holds. It does the same for each yes that arrives later.
 - A server that's asked repeats the vote on its disk. If it has cast none, it starts to write one,
-  and sends that when the write is done. For a force that's a no. For a part it's a yes, unless a
-  cell is locked or a comparison fails.
-- A server with a vote and no outcome asks the recovery node on each timeout, and sets that timer
-  again after a crash. It releases its locks when it's told the outcome.
+  and sends that when the write is done. If the recovery node asked, that's a forced no. If a
+  counter did, it's a yes, unless a lock is in the way or a comparison fails.
+- A server with a vote and no outcome asks the recovery node on each timeout, even after a crash. It
+  releases its locks when it's told the outcome.
 - The recovery node forces each missing vote, and again on each timeout. It announces the outcome
-  to every involved server on the last vote, and repeats it to a server that asks later. Before
-  that, it answers a server that asks just if it holds that server's yes and a no.
+  to every involved server on the last vote, and repeats it to a server that asks later. While a
+  vote is missing, it answers a server only to free it, when it holds that server's yes and a no.
 
-The proofs begin at the request or correction that the cluster is given, and end at its disks,
-messages and announcements. One more, in src/summary.stet, says that the outcome in a request's
-final fate is the one that the disks give for an attempt. With a vote missing, it's "aborted" only
-for a failed comparison or a forced no. An attempt with one of those, or with every yes on disk, is
-never called undecided. Finding each request's last attempt is only tested. That no two requests
-have the same name is checked at run time, by the parser and again on each submission.
+The fates under "Requests" (src/summary.stet):
+
+- "Committed" means that an attempt has every yes on disk. "Aborted" means that an attempt has a no
+  on disk, and if a vote is missing, that no is a failed comparison or a forced no. "Undecided" is
+  never said of an attempt with one of those, or with every yes on disk.
+- That each row is about its own request's last attempt is only tested, and so is "not done". So it
+  isn't proved that a request which committed is listed as committed.
+
+That no two requests have the same name is checked at run time, by the parser and again on each
+submission.
 
 ## What's only tested
 
@@ -217,8 +227,8 @@ recovery node stays down, and ones with few attempts.
 - That a whole run equals its committed requests and the corrections that were made, taken one at a
   time. So, over a whole run with counters that race and no corrections, the cuts add up to what a
   board has lost, and each entry is given just once.
-- The rest of what ends a run: which attempt a fate is about, whether an abort is still open to a
-  retry, the waiting servers, the cells, and whether it counts as settled.
+- The rest of what ends a run: which attempt a fate is about, "not done", whether an abort is still
+  open to a retry, each row's words, the waiting servers, the cells, and whether it's settled.
 - That a fate which a stopped run prints for a request that it has sent is either "undecided" or
   the one that the whole run gives, apart from the votes that it gives as missing.
 - The order in which a vote lists its changes and its failures, and the changes in a committed row.
