@@ -868,6 +868,10 @@ test "a correction survives a crash, and a server that's down makes none" with s
     Requests
       look  committed
 
+    Corrections not made
+      boards/oak to 1000mm at 100 ms: the server was down
+      boards/oak to 500mm at 200 ms: the server was down
+
     Cells
       boards/elm  900mm
       boards/oak  2000mm
@@ -985,4 +989,96 @@ test "a correction is refused from a yes until its server learns the outcome" wi
 
     """
   expect_in_small_yard(orders, CommandResult { stdout })
+}
+
+test "the summary lists a correction that met a lock" with scenarios {
+  input = """
+    server boards queue
+    counter north
+    set boards/oak 2400mm
+    request table from north at 0
+      subtract boards/oak 600mm
+      append queue/saw table
+    set boards/oak - at 1000
+    crash queue at 1
+    restart queue at 5000
+    """
+  stdout = """
+          0 ms  north sends table to boards, queue
+          1 ms  queue crashes
+       1000 ms  boards has oak locked, and can't set it
+       5000 ms  queue restarts
+       5022 ms  north: table committed
+                  boards: yes, oak becomes 1800mm
+                  queue: yes, saw gains table at place 1
+       5032 ms  recovery: table committed
+                  boards: yes, oak becomes 1800mm
+                  queue: yes, saw gains table at place 1
+
+    Requests
+      table  committed  boards: oak becomes 1800mm; queue: saw gains table at place 1
+
+    Corrections not made
+      boards/oak to - at 1000 ms: the cell was locked
+
+    Cells
+      boards/oak  1800mm
+      queue/saw   table
+
+    """
+  with_tool(() => {
+    expect run_command("run -", input: input) == CommandResult { stdout }
+  })
+}
+
+test "the summary lists the refused corrections that no later one made good" with scenarios {
+  input = """
+    server boards offcuts
+    counter north
+    set boards/oak 2400mm
+    set boards/oak 1500mm at 50
+    crash offcuts at 0
+    set offcuts/oak 300mm at 1
+    set boards/oak 2000mm at 2
+    crash boards at 3
+    set boards/elm 900mm at 4
+    restart boards at 5
+    set boards/elm 800mm at 6
+    request table from north at 10
+      subtract boards/oak 600mm
+      add offcuts/count 1
+    set boards/oak 1400mm at 200
+    stop at 100
+    """
+  stdout = """
+          0 ms  offcuts crashes
+          1 ms  offcuts is down, and can't set oak
+          2 ms  boards sets oak to 2000mm (was 2400mm)
+          3 ms  boards crashes
+          4 ms  boards is down, and can't set elm
+          5 ms  boards restarts
+          6 ms  boards sets elm to 800mm (was -)
+         10 ms  north sends table to boards, offcuts
+         50 ms  boards has oak locked, and can't set it
+
+    Stopped at 100 ms.
+
+    Requests
+      table  undecided  boards: yes, oak becomes 1400mm; offcuts: no vote yet
+
+    Servers still waiting for an outcome
+      boards  table
+
+    Corrections not made
+      offcuts/oak to 300mm at 1 ms: the server was down
+      boards/oak to 1500mm at 50 ms: the cell was locked
+
+    Cells
+      boards/elm  800mm
+      boards/oak  2000mm
+
+    """
+  with_tool(() => {
+    expect run_command("run -", input: input) == CommandResult { exit_code: 1, stdout }
+  })
 }
