@@ -240,6 +240,21 @@ fn Model.fate(self, request: Text, cluster: Cluster) -> Text {
   if changes.is_empty() { "committed" } else { "committed {changes.join("; ")}" }
 }
 
+// A row for each refused correction, unless a later one of that cell was made.
+fn Model.corrections_not_made(self) -> List<Text> {
+  var rows = List<Text>()
+  for (at, Correction { server, key, value }, verdict) in @corrections {
+    if verdict is some(:made(_)) {
+      rows.retain(row => not row.starts_with("{server}/{key} to "))
+    } else {
+      reason = if verdict is none { "the server was down" } else { "the cell was locked" }
+      rows.push("{server}/{key} to {value else "-"} at {at} ms: {reason}")
+    }
+  }
+
+  rows
+}
+
 // Checks every word of the summary, and what decides the exit code.
 fn Model.compare_with_summary(edit self, plan: Scenario, ending: Ending) {
   for event in plan.events {
@@ -260,6 +275,7 @@ fn Model.compare_with_summary(edit self, plan: Scenario, ending: Ending) {
   if ending.stopped_at is some(limit) { expected.push("Stopped at {limit} ms.") }
   expected.extend(titled("Requests", @fates.map((name, fate) => "{name} {fate}")))
   expected.extend(titled("Servers still waiting for an outcome", waiting))
+  expected.extend(titled("Corrections not made", @corrections_not_made()))
   expected.extend(titled("Cells", cells))
   @is_settled = waiting.is_empty() and not @fates.any((_, fate) => fate.starts_with("undecided"))
 
@@ -470,9 +486,11 @@ test "the scrambles with changes reach each one's commit and its failure" {
 }
 
 test "the scrambles with corrections reach each thing that can become of one" {
-  var made = 0, locked = 0, missed = 0
+  var made = 0, locked = 0, missed = 0, listed = 0
   for seed in 0..100 {
-    for (_, _, verdict) in audit(scramble(u64(seed), :with_corrections), u64(seed)).corrections {
+    model = audit(scramble(u64(seed), :with_corrections), u64(seed))
+    listed += model.corrections_not_made().size
+    for (_, _, verdict) in model.corrections {
       match verdict {
         some(:made(_)) => made += 1
         some(:locked) => locked += 1
@@ -482,6 +500,9 @@ test "the scrambles with corrections reach each thing that can become of one" {
   }
 
   expect made >= 100 and locked >= 100 and missed >= 10
+
+  // Many of the refused ones are in the summary, and a later correction makes many others good.
+  expect 50 <= listed <= locked + missed - 50
 }
 
 test "of three counters that race for one board, exactly one gets it" (seed: u64) {
