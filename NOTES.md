@@ -32,6 +32,8 @@ change, and all that's said of a failed comparison is true of a failed change or
 13. A correction that the timeline shows as made survives any crash, and changes no other cell.
 14. Once a correction is made, a request that then arrives sees the corrected value, until something
     else changes that cell.
+15. Every refused correction is in the summary, unless a later one of that cell was made. No other
+    is.
 
 ## Other rules
 - An amount is a whole number from 0 to 999999999, with no sign or leading zero, and then an
@@ -60,7 +62,11 @@ change, and all that's said of a failed comparison is true of a failed change or
   already committed could then overwrite it.
 - A refused correction changes nothing, and is never tried again. The timeline says `boards is down,
   and can't set oak`, or `boards has oak locked, and can't set it`.
-- A correction is a scripted event, so one that's due after the stop never happens, and has no line.
+- A correction is a scripted event, so one that's due after the stop never happens, and has no line
+  or row.
+- "Corrections not made" comes after any waiting servers, and is left out if it's empty. Its rows are
+  in the timeline's order, with no padding. "Later" is by that order too, even within a millisecond.
+  A commit that changes the cell takes no row away.
 - A vote takes 2 ms to reach the disk, and a crash in that time loses it, with its locks.
 - A counter or the recovery node asks a silent server again after a timeout of four times the
   highest latency, plus 10 ms. The rate is fixed, for each request that waits. So 1,000 generated

@@ -21,7 +21,8 @@ voted yes, without waiting for the missing votes. The report and any retry still
     tmp/main run examples/one-board.txt --trace       # two want one board, with every message
     tmp/main generate --seed 7 --requests 50 | tmp/main run - --seed 3
 
-A run prints a timeline, each request's fate and the final cells. Part of the first one:
+A run prints a timeline, each request's fate, any corrections not made and the final cells. Part of
+the first one:
 
        2000 ms  east sends bench to boards, offcuts, queue
        2001 ms  east crashes
@@ -105,8 +106,17 @@ The first correction is refused, because the table has been promised its cut fro
 A cell stays locked until its server learns the outcome, which is a little after the report. Setting
 it to the value that it holds already is allowed, unless it's locked for writing. A server that's
 down makes no correction either: `boards is down, and can't set oak`. A refused correction is never
-tried again, so key it in afresh. A correction has no row under "Requests", and doesn't itself
-affect the exit code.
+tried again, so key it in afresh. Until a later correction of that cell is made, the summary lists
+it, just before "Cells". Without the second `set`, this run would end:
+
+    Corrections not made
+      boards/oak to 1500mm at 10 ms: the cell was locked
+
+    Cells
+      boards/oak  200mm
+
+The other reason is `the server was down`. A correction has no row under "Requests", and doesn't
+itself affect the exit code.
 
 ## Scenarios
 
@@ -228,7 +238,8 @@ recovery node stays down, and ones with few attempts.
   time. So, over a whole run with counters that race and no corrections, the cuts add up to what a
   board has lost, and each entry is given just once.
 - The rest of what ends a run: which attempt a fate is about, "not done", whether an abort is still
-  open to a retry, each row's words, the waiting servers, the cells, and whether it's settled.
+  open to a retry, each row's words, the waiting servers, the corrections not made, the cells, and
+  whether it's settled.
 - That a fate which a stopped run prints for a request that it has sent is either "undecided" or
   the one that the whole run gives, apart from the votes that it gives as missing.
 - The order in which a vote lists its changes and its failures, and the changes in a committed row.

@@ -24,8 +24,12 @@ pub type Happening =
   | lost(Packet)
   | unheard(Packet)  // The receiver is down.
 
+// What became of a correction when it was due. There's no verdict if its server was down.
+pub data Turn { at: Int, correction: Correction, verdict: Verdict? }
+
 pub data Ending {
   cluster: Cluster,
+  turns: List<Turn>,  // In the timeline's order.
   // The time limit, if it came while there was still something to do.
   stopped_at: Int?,
 }
@@ -43,14 +47,14 @@ pub fn run<E>(scenario: Scenario, seed: u64, observe: fn(Int, Happening) fails E
 
   limit = scenario.stop_at else default_limit(scenario)
   while world.agenda.pop(is_earlier) is some(entry) {
-    if entry.at > limit { return Ending { cluster: world.cluster, stopped_at: limit } }
+    if entry.at > limit { return world.end(limit) }
     world.now = entry.at
     world.perform(entry.step)
     for happening in world.happenings { observe(entry.at, happening) }
     world.happenings.clear()
   }
 
-  Ending { cluster: world.cluster, stopped_at: none }
+  world.end(none)
 }
 
 // This is longer than any exchange that meets no fault.
@@ -87,6 +91,11 @@ type World {
   down: Set<Node> = Set(),
   crash_counts: Map<Node, Int> = Map(),  // A timer dies with the life that it was set in.
   happenings: List<Happening> = [],
+  turns: List<Turn> = [],
+}
+
+fn World.end(take self, stopped_at: Int?) -> Ending {
+  Ending { cluster: @cluster, turns: @turns, stopped_at }
 }
 
 fn World.schedule(edit self, at: Int, take step: Step) {
@@ -119,9 +128,11 @@ fn World.submit(edit self, counter: Text, request: Request) {
 fn World.correct(edit self, correction: Correction) {
   if @down.has(:server(correction.server)) {
     @happenings.push(:missed(correction))
+    @turns.push(Turn { at: @now, correction, verdict: none })
   } else {
     verdict = @cluster.correct(correction.server, correction.key, correction.value)
     @happenings.push(:keyed_in(correction, verdict))
+    @turns.push(Turn { at: @now, correction, verdict })
   }
 }
 

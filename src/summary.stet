@@ -1,11 +1,11 @@
-// How a run left each request and each cell.
+// How a run left each request, correction and cell.
 import unicode
 import ./cluster { Cluster, are_on_disk, has_final_no, is_outcome, is_true_report, vote_on_disk }
 import ./protocol { Attempt, Report, Vote }
-import ./scenario { Scenario }
-import ./simulation { Ending }
+import ./scenario { Correction, Scenario }
+import ./simulation { Ending, Turn }
 import ./tally
-import ./timeline { attempt_name, receipt_text, vote_text }
+import ./timeline { attempt_name, receipt_text, value_text, vote_text }
 
 pub type Fate =
   | decided(Report)
@@ -101,6 +101,21 @@ fn keep_later(edit latest: Map<Text, Attempt>, attempt: Attempt) {
   latest[attempt.request] = attempt
 }
 
+// The refused corrections that no later one of the same cell has made good.
+fn not_made(turns: [Turn]) -> List<Turn> {
+  var corrected = Set<(Text, Text)>(), listed = List<Turn>()
+  for turn in reverse turns {
+    cell = (turn.correction.server, turn.correction.key)
+    if turn.verdict is some(:made(_)) {
+      corrected.add(cell)
+    } else if not corrected.has(cell) {
+      listed.push(turn)
+    }
+  }
+
+  listed.reversed()
+}
+
 pub data Summary { text: Text, is_settled: Bool }
 
 pub fn summarize(scenario: Scenario, ending: Ending) -> Summary {
@@ -111,6 +126,7 @@ pub fn summarize(scenario: Scenario, ending: Ending) -> Summary {
   if ending.stopped_at is some(limit) { text.add("\nStopped at {limit} ms.\n") }
   text.add(section("Requests", requests.map((name, fate) => request_row(cluster, name, fate))))
   text.add(section("Servers still waiting for an outcome", waiting))
+  text.add(section("Corrections not made", not_made(ending.turns).map(correction_row)))
   text.add(section("Cells", cell_rows(cluster)))
   is_settled = waiting.is_empty() and not requests.any((_, fate) => fate is :undecided(_))
   Summary { text, is_settled }
@@ -165,6 +181,13 @@ fn waiting_rows(cluster: Cluster) -> List<List<Text>> {
   }
 
   rows
+}
+
+// It's all one column, so that nothing is padded.
+fn correction_row(turn: Turn) -> List<Text> {
+  Correction { server, key, value } = turn.correction
+  reason = if turn.verdict is none { "the server was down" } else { "the cell was locked" }
+  ["{server}/{key} to {value_text(value)} at {turn.at} ms: {reason}"]
 }
 
 fn cell_rows(cluster: Cluster) -> List<List<Text>> {

@@ -103,4 +103,4 @@ fn node_name(node: Node) -> Text {
   }
 }
 
-fn value_text(value: Value) -> Text { value else "-" }
+pub fn value_text(value: Value) -> Text { value else "-" }

@@ -35,3 +35,4 @@ play 150000 'print "request r" i " from c at 0\nwrite a/" i " 1";
   print "set a/" i " 2 at 10\nset a/free" i " 2 at 10"'
 test "$(grep -c 'locked, and' out)" = 150000
 test "$(grep -cE '^  a/free[0-9]+ +2$' out)" = 150000
+test "$(grep -c 'at 10 ms: the cell was locked$' out)" = 150000
