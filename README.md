@@ -221,6 +221,11 @@ The fates under "Requests" (src/summary.stet):
 - That each row is about its own request's last attempt is only tested, and so is "not done". So it
   isn't proved that a request which committed is listed as committed.
 
+The corrections that are chosen for "Corrections not made" (src/summary.stet):
+
+- Given what became of each correction, they're exactly the refused ones with no later one of that
+  cell that was made, in the same order. Keeping that record, and printing the rows, are only tested.
+
 That no two requests have the same name is checked at run time, by the parser and again on each
 submission.
 

@@ -103,8 +103,16 @@ fn keep_later(edit latest: Map<Text, Attempt>, attempt: Attempt) {
 
 // The refused corrections that no later one of the same cell has made good.
 fn not_made(turns: [Turn]) -> List<Turn> {
+  claim result == owed_from(turns, 0)
+
   var corrected = Set<(Text, Text)>(), listed = List<Turn>()
-  for turn in reverse turns {
+  for at, turn in reverse turns {
+    invariant every server: Text, key: Text {
+      corrected.has((server, key)) == is_made_from(turns, at, server, key)
+    }
+
+    invariant listed.reversed() == owed_from(turns, at)
+
     cell = (turn.correction.server, turn.correction.key)
     if turn.verdict is some(:made(_)) {
       corrected.add(cell)
@@ -114,6 +122,25 @@ fn not_made(turns: [Turn]) -> List<Turn> {
   }
 
   listed.reversed()
+}
+
+// In order, each refused correction from `start` on, unless a later one of that cell was made.
+spec fn owed_from(turns: [Turn], start: Int) -> [Turn] {
+  decreases turns.size - start
+
+  turn = turns.get(start) else return []
+  is_owed = turn.verdict is none | some(:locked)
+    and not is_made_from(turns, start + 1, turn.correction.server, turn.correction.key)
+  if is_owed { [turn] + owed_from(turns, start + 1) } else { owed_from(turns, start + 1) }
+}
+
+spec fn is_made_from(turns: [Turn], start: Int, server: Text, key: Text) -> Bool {
+  any at, turn in turns {
+    at >= start
+      and turn.verdict is some(:made(_))
+      and turn.correction.server == server
+      and turn.correction.key == key
+  }
 }
 
 pub data Summary { text: Text, is_settled: Bool }
