@@ -1082,3 +1082,63 @@ test "the summary lists the refused corrections that no later one made good" wit
     expect run_command("run -", input: input) == CommandResult { exit_code: 1, stdout }
   })
 }
+
+fn expect_refusal(input: Str, error: Str) {
+  with_tool(() => {
+    expect run_command("run -", input: input)
+      == CommandResult { exit_code: 2, stderr: "lumberyard: {error}\n" }
+  })
+}
+
+const set_for_write = "a request has 'write', not 'set' (opening stock needs a blank line first)"
+
+test "a request's last line can't be a set" with scenarios {
+  input = """
+    server boards offcuts
+    counter north
+    set boards/oak sold
+    request table from north at 0
+      compare boards/oak free
+      write boards/oak table
+      # Record the offcut.
+      set offcuts/oak 600mm
+
+    """
+  expect_refusal(input, "line 8: {set_for_write}")
+}
+
+test "nor can its first" with scenarios {
+  input = """
+    server boards
+    counter north
+    request table from north at 0
+    set boards/oak table
+    write boards/elm table
+
+    """
+  expect_refusal(input, "line 4: {set_for_write}")
+}
+
+test "a set after a blank line is opening stock" with scenarios {
+  orders = """
+    request table from north at 0
+      compare boards/oak free
+      write boards/oak table
+
+    # Opening stock.
+    set boards/oak free
+    """
+  stdout = """
+          0 ms  north sends table to boards
+         12 ms  north: table committed
+                  boards: yes
+
+    Requests
+      table  committed
+
+    Cells
+      boards/oak  table
+
+    """
+  expect_in_small_yard(orders, CommandResult { stdout })
+}
