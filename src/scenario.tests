@@ -190,3 +190,32 @@ test "whatever ends a line, the next one is read or the text is refused" (positi
 
   expect scenario == parse(everything)
 }
+
+table Gap          | text: Str {
+  empty            | ""
+  spaces           | " \t "
+  comment          | "# A comment."
+  indented_comment | "  #"
+}
+
+test "opening stock never comes from a line that carries on from a request" (gaps: List<Gap>) {
+  lines = everything.lines()
+  above = lines[..each(5..=lines.size)]
+  last = above[above.size - 1]
+  is_apart = gaps.any(gap => gap is :empty | :spaces)
+  is_in_request = (last.starts_with("request") or last.starts_with(" ")) and not is_apart
+  text = above.join("\n") + "\n" + gaps.map(gap => Text("{gap.text}\n")).join("")
+  scenario = parse("{text}{each("", "  ")}set queue/offcut 600mm  # Cut.") catch e {
+    if is_in_request {
+      expect e.line_number == above.size + gaps.size + 1 and e.problem.contains("'write'")
+    } else {
+      // The request is left with no lines.
+      expect last.starts_with("request") and e.line_number == above.size
+    }
+
+    return
+  }
+
+  expect not is_in_request and scenario.stock["queue"]["offcut"] == "600mm"
+  expect scenario.events == parse(text).events
+}
