@@ -145,6 +145,10 @@ that begins with `#` starts a comment. Declare a node before you name it. `recov
 | `attempts COUNT` | How many times a counter tries if it meets a lock (10) |
 | `stop at MS` | Ends the run then (see NOTES.md for the default) |
 
+A `set` with no time is bad input if the line before it belongs to a request, even the `request`
+line itself, since it's likely a slip for `write`. Lines that hold only a comment are passed over.
+After a blank line it's opening stock, and a correction may follow a request directly.
+
 An entry in an `append` line may not begin with `#`, so `append queue/saw a,#5` is bad input. A cell
 that gets such an entry in another way is still a queue. In `take queue/saw #5`, the last word is a
 comment, so that takes the front entry.

@@ -730,7 +730,7 @@ test "a board may be corrected at any moment of a cut, and the cut is never made
 test "one sold board doesn't hold up the other orders for the queue" {
   var text = "server boards queue\ncounter north\n"
   for number in 1..=30 {
-    text.add("set boards/{number} {if number == 5 { "sold" } else { "free" }}\n")
+    text.add("\nset boards/{number} {if number == 5 { "sold" } else { "free" }}\n")
     text.add("request r{number} from north at {20 * number}\ncompare boards/{number} free\n")
     text.add("append queue/saw r{number}\n")
   }

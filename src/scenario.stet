@@ -63,6 +63,7 @@ type Parser {
   scenario: Scenario = Scenario {},
   line_number: Int = 0,
   request: Unfinished? = none,
+  is_after_blank: Bool = false,  // Lines that hold only a comment are passed over.
   request_names: Set<Text> = Set(),
 }
 
@@ -97,6 +98,7 @@ fn Parser.read_line(edit self, line: Str) {
   }
 
   var words = line.words().list()
+  if words.is_empty() { @is_after_blank = true }
   if words.find_where(word => word.starts_with("#")) is some(comment) { words.truncate(comment) }
   first = words.first() else return
   for word in words {
@@ -105,6 +107,11 @@ fn Parser.read_line(edit self, line: Str) {
     }
   }
 
+  if @request is not none and not @is_after_blank and is_untimed_set(words) {
+    fail @invalid("a request has 'write', not 'set' (opening stock needs a blank line first)")
+  }
+
+  @is_after_blank = false
   if first is not "compare" | "read" | "write" | "add" | "subtract" | "append" | "take" {
     @finish_request()
   }
@@ -145,6 +152,10 @@ fn Parser.read_line(edit self, line: Str) {
       fail @invalid("expected '{form}'")
     }
   }
+}
+
+fn is_untimed_set(words: [Str]) -> Bool {
+  words is ["set", ..] and words is not [_, _, _, "at", ..] | [_, _, "at", _]
 }
 
 fn Parser.invalid(self, problem: Str) -> Invalid { Invalid { line_number: @line_number, problem } }

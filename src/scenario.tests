@@ -97,6 +97,15 @@ expect problem_in("set boards/oak at at 5\nset boards/oak at\nset boards/oak at 
 expect problem_in(opening + "set boards/oak a at 5\nread boards/oak")
   == "6: this line has to follow a request"
 
+expect problem_in(opening + "set {each("boards/ash -", "boards/ash at", "boards/ash", "ash a b")}")
+  == "5: a request has 'write', not 'set' (opening stock needs a blank line first)"
+
+expect problem_in(opening + "set boards/ash {each("a at", "at 5")}")
+  == "5: expected 'set SERVER/KEY VALUE at MS'"
+
+expect problem_in(opening + "\nread boards/oak\nset boards/ash a").starts_with("7: a request has")
+expect problem_in(opening + "set boards/oak a at 5\nset boards/ash a") == "none"
+
 expect problem_in("request a from north at 0\n\nloss 1")
   == "3: the request has nothing to compare, read or write"
 
