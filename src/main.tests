@@ -87,6 +87,17 @@ test "a comparison after a comment and a lone CR isn't skipped" with scenarios {
   })
 }
 
+test "nor is one after a form feed or a vertical tab" with scenarios {
+  order = "server b\ncounter n\nset b/oak sold\nrequest r from n at 0\n"
+  lines = each(
+    "# check\u{c}compare b/oak free\nwrite b/oak r\n",
+    "write b/oak r # check\u{b}compare b/oak free\n",
+    "take b/saw\u{c}b\n",
+  )
+
+  expect_refusal(order + lines, "line 5: a control character")
+}
+
 test "a reader that goes away ends the tool with 141" with scenarios {
   with_tool(() => {
     process = start_command("run dead-counter.txt")
