@@ -200,6 +200,41 @@ test "whatever ends a line, the next one is read or the text is refused" (positi
   expect scenario == parse(everything)
 }
 
+// Unicode's own tables decide, and not a list like the parser's. A line break is any white space
+// that's a control character, apart from a tab, or one of the separators that end a paragraph.
+fn is_line_break(c: Char) -> Bool {
+  (c.is_space() and c.is_unsafe_to_print() and c != '\t') or Int(c) is 0x1c..=0x1e
+}
+
+fn every_char() -> List<Char> {
+  List.filled_by(0x110000, code => u32(code)).filter_map(code => Char.of(code))
+}
+
+test "a comment may hold any character but a line break" {
+  for c in every_char() {
+    if c == '\n' { continue }
+    _ = parse("# check{c}compare boards/oak free") catch e {
+      expect is_line_break(c) and e.line_number == 1
+      continue
+    }
+
+    expect not is_line_break(c)
+  }
+}
+
+test "a line break that doesn't end a line is refused wherever it is" {
+  for c in every_char().filter(c => is_line_break(c) and c != '\n') {
+    for at in 0..=everything.size {
+      (before, after) = (everything[..at], everything[at..])
+      if c == '\r' and after.starts_with("\n") { continue }
+      expect parse("{before}{c}{after}") fails Invalid {
+        line_number: 1 + before.count("\n"),
+        problem: "a control character",
+      }
+    }
+  }
+}
+
 table Gap          | text: Str {
   empty            | ""
   spaces           | " \t "
