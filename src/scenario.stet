@@ -92,9 +92,8 @@ table usage(word: Str) -> Str? {
 }
 
 fn Parser.read_line(edit self, line: Str) {
-  // An editor may show these as ending the line, so not even a comment can have one.
   for c in line.chars {
-    if c is '\r' | '\u{85}' | '\u{2028}' | '\u{2029}' { fail @invalid("a control character") }
+    if breaks_line(c) { fail @invalid("a control character") }
   }
 
   var words = line.words().list()
@@ -152,6 +151,11 @@ fn Parser.read_line(edit self, line: Str) {
       fail @invalid("expected '{form}'")
     }
   }
+}
+
+// An editor or a terminal may show these as ending the line, so not even a comment can have one.
+fn breaks_line(c: Char) -> Bool {
+  c is '\u{b}' | '\u{c}' | '\r' | '\u{1c}'..='\u{1e}' | '\u{85}' | '\u{2028}' | '\u{2029}'
 }
 
 fn is_untimed_set(words: [Str]) -> Bool {
