@@ -1153,3 +1153,8 @@ test "a set after a blank line is opening stock" with scenarios {
     """
   expect_in_small_yard(orders, CommandResult { stdout })
 }
+
+test "a typo in a request's first line is blamed on that line" with scenarios {
+  input = "server b\ncounter n\nrequest r from n at 0\ncomapre b/oak free\nwrite b/oak r\n"
+  expect_refusal(input, "line 4: no line begins with 'comapre'")
+}
