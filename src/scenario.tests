@@ -183,6 +183,55 @@ test "damaged text is read or refused, and never panics" (position: u16, new_byt
   }
 }
 
+// The lines of `everything` with a typo for their first word, and its request's lines with any word
+// there that makes them wrong.
+fn slips() -> List<Text> {
+  lines = everything.lines().filter(line => not line.is_empty())
+  first_words = Set.of(lines.map(line => line.trim().cut(' ').0))
+  var wrong = List<Text>()
+  for line in lines {
+    rest = line.trim().cut(' ').1 else panic("each line has two words")
+    for typo in ["comapre", "Write", "x"] { wrong.push("{typo} {rest}") }
+    if not line.starts_with(" ") { continue }
+    for word in first_words {
+      if problem_in("request z from north at 0\nread queue/z\n\n{word} {rest}") != "none" {
+        wrong.push("{word} {rest}")
+      }
+    }
+  }
+
+  wrong
+}
+
+test "one mistyped line in a sound scenario is the one that's named, wherever it is" {
+  wrong = slips()
+  expect wrong.has("comapre boards/oak free") and wrong.has("drop queue/sander b")
+  lines = everything.lines()
+  for slip in wrong {
+    for at in 3..=lines.size {
+      text = "{lines[..at].join("\n")}\n{slip}\n{lines[at..].join("\n")}"
+      expect parse(text) fails Invalid { line_number: at + 1, .. }
+    }
+  }
+}
+
+test "a request that really is empty is named, whatever ends it" {
+  next = each(
+    "",
+    "# None.",
+    "loss 1\nread boards/oak",
+    "loss 101",
+    "crash north",
+    "set boards/oak a at 5",
+    "\nset boards/oak a",
+    "request a/b from north at 0\nread boards/oak",
+    opening,
+  )
+
+  expect problem_in("request z from north at 0\n{next}")
+    == "3: the request has nothing to compare, read or write"
+}
+
 test "whatever ends a line, the next one is read or the text is refused" (position: u8) {
   ending = each("\n", "\r\n", "\r", "\u{85}", "\u{2028}", "\u{2029}")
   var text = ""
