@@ -35,6 +35,7 @@ change, and all that's said of a failed comparison is true of a failed change or
 15. Every refused correction is in the summary, unless a later one of that cell was made. No other
     is.
 16. No line break, of any kind, lets a comment hide a line.
+17. An error in a scenario names a line that's really wrong.
 
 ## Other rules
 - An amount is a whole number from 0 to 999999999, with no sign or leading zero, and then an
@@ -108,6 +109,8 @@ change, and all that's said of a failed comparison is true of a failed change or
   file's order, and before any message or timer of that time. Overlapping delays on a link add up.
 - Each request needs its own name and at least one line, and may compare, read and write each cell
   only once. `at least` or `at most` is its one comparison of a cell, and a change is its one write.
+- A line with an unknown first word, or with a cell where none belongs, as in `drop queue/saw`,
+  doesn't end a request. So the error names that line, and doesn't call the request empty.
 - If a setting such as `loss` is given twice, the last one holds for the whole run.
 - A line ends with LF or CR LF. Any other line break is refused with its line number, even in a
   comment: a lone CR, a vertical tab, a form feed, U+001C to U+001E, U+0085, U+2028 and U+2029.

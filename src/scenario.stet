@@ -111,9 +111,7 @@ fn Parser.read_line(edit self, line: Str) {
   }
 
   @is_after_blank = false
-  if first is not "compare" | "read" | "write" | "add" | "subtract" | "append" | "take" {
-    @finish_request()
-  }
+  if ends_request(words) { @finish_request() }
 
   match words[..] {
     ["server", _, ..] => for name in words[1..] { @add_server(name) }
@@ -160,6 +158,17 @@ fn breaks_line(c: Char) -> Bool {
 
 fn is_untimed_set(words: [Str]) -> Bool {
   words is ["set", ..] and words is not [_, _, _, "at", ..] | [_, _, "at", _]
+}
+
+// A line that may be a mistyped one of the request's own doesn't end it. Otherwise the request
+// could be refused as empty, before that line was.
+fn ends_request(words: [Str]) -> Bool {
+  match words {
+    [] | ["compare" | "read" | "write" | "add" | "subtract" | "append" | "take", ..] => false
+    ["set", ..] | ["request", _, "from", ..] => true
+    [_, cell, ..] if cell.has('/') => false  // No other sound line has a slash there.
+    [first, ..] => usage(first) is not none
+  }
 }
 
 fn Parser.invalid(self, problem: Str) -> Invalid { Invalid { line_number: @line_number, problem } }
