@@ -71,9 +71,8 @@ change, and all that's said of a failed comparison is true of a failed change or
   A commit that changes the cell takes no row away.
 - A vote takes 2 ms to reach the disk, and a crash in that time loses it, with its locks.
 - A counter or the recovery node asks a silent server again after a timeout of four times the
-  highest latency, plus 10 ms. The rate is fixed, for each request that waits. So 1,000 generated
-  requests with one server down all day take about 10 seconds to simulate, and that grows with the
-  square of the day.
+  highest latency, plus 10 ms. The rate is fixed, for each request that waits. README.md says how
+  slow that makes a run with a node down or a bad link.
 - Recovery starts on a server's timeout: a server with no outcome asks for it every four timeouts
   after its vote. So it may force a no on a counter that's alive.
 - As soon as a counter or the recovery node holds a no of any kind, it tells each server whose yes

@@ -260,6 +260,32 @@ recovery node stays down, and ones with few attempts.
 A disk never loses what it has finished writing, and an outcome and its writes reach it as one
 change. Messages aren't corrupted. Nothing is saved between runs, and no vote is forgotten within
 one. A day of 100,000 requests takes 5 to 10 seconds and 770 MB. test/growth.sh checks that bursts
-and long lists of faults are as quick. A node that stays down is slower to simulate (see NOTES.md).
-Each append or take reads its whole queue, so filling one with 10,000 entries, a request each, takes
-about a second (test/queue.sh), and that grows with the square of its length.
+and long lists of faults are as quick. Each append or take reads its whole queue, so filling one with
+10,000 entries, a request each, takes about a second (test/queue.sh), and that grows with the square
+of its length.
+
+**A node that's down, or a link that's cut or delayed, can make a run take minutes.** Whoever lacks
+an answer asks again at a fixed rate (every 30 ms at the default latency), and each message is
+simulated. So the time grows with the number of requests that wait, times the simulated time that
+each one waits. If requests keep coming during a fault, that's the square of the fault's length.
+
+- With a node down, a request that needs it waits until it restarts, or the run ends.
+- On a cut link, a counter goes on asking until the link is back, even after recovery has decided.
+- On a delayed link, it asks for as long as the delay lasts. All those messages are on their way at
+  once, so memory grows too.
+
+These were measured with two servers in each request, and the fault on one of them:
+
+| Requests | Fault | Time |
+|-|-|-|
+| 200 over an eight-hour day | None | 0.01 s |
+| The same | The server is down for the last four hours | 35 s |
+| The same | The counter's link to it is cut for those hours | 15 s |
+| The same | That link is delayed by ten minutes in those hours | 6 s |
+| 400 over that day | The server is down for the last four hours | 74 s |
+| 1,000 in an hour | That link is delayed by ten minutes all hour | 55 s, and 2.2 GB |
+| One | `drop n to q from 0 until 4294967295` | 70 s |
+
+`stop at` bounds the time, since nothing after it is simulated. Without it, a run that's still
+waiting goes on past the end of its last fault. With `stop at 28800000`, which is eight hours, the
+last of these takes half a second.
