@@ -1,10 +1,5 @@
 # Notes
 
-## Open questions
-- Should a correction of a locked cell wait for the lock? The ticket says that the server replaces
-  whatever the cell holds, at once, but rule 4 keeps a locked cell as it is. So for now such a
-  correction is refused, and has to be keyed in again once the request is decided.
-
 ## Rules that must always hold
 `add`, `subtract`, `append` and `take` are *changes*. All that's said here of a write is true of a
 change, and all that's said of a failed comparison is true of a failed change or `at least` or
@@ -58,7 +53,9 @@ change, and all that's said of a failed comparison is true of a failed change or
 - A correction replaces the whole cell, even a queue, as a `write` does. It's on disk at once.
 - A correction is refused if its server is down, or if it would change a cell that an undecided
   attempt has locked there. A lock lasts from the moment that the server casts its yes until it
-  learns the outcome, which is later than the timeline's report. A no locks nothing.
+  learns the outcome, which is later than the timeline's report. A no locks nothing. The correction
+  doesn't wait for the lock, because a count that landed late would wipe out a cut.
+- A request that arrives after a correction may overwrite it, even if it was sent before.
 - A correction to the value that a cell already holds is made if the cell is only locked for
   comparing or reading. It's refused if the cell is locked for writing, since a request that has
   already committed could then overwrite it.
@@ -97,6 +94,7 @@ change, and all that's said of a failed comparison is true of a failed change or
   down, can abort a good request, which then has to be entered afresh.
 - A counter works on any number of requests at once. It forgets them in a crash, and a request
   that's due while it's down is never sent.
+- Requests keep no order, even from one counter.
 - A request's fate is read from the disks, whether or not anyone has announced it. With a failed
   comparison or a forced no on any disk it's "aborted", even if a vote is missing, and its row gives
   each no and each missing vote, in the request's order of servers. Otherwise it's "undecided" if
