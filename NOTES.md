@@ -63,9 +63,9 @@ change, and all that's said of a failed comparison is true of a failed change or
   and can't set oak`, or `boards has oak locked, and can't set it`.
 - A correction is a scripted event, so one that's due after the stop never happens, and has no line
   or row.
-- "Corrections not made" comes after any waiting servers, and is left out if it's empty. Its rows are
-  in the timeline's order, with no padding. "Later" is by that order too, even within a millisecond.
-  A commit that changes the cell takes no row away.
+- "Corrections not made" comes after any waiting servers, and is left out if it's empty. Its rows
+  are in the timeline's order, with no padding. "Later" is by that order too, even within a
+  millisecond. A commit that changes the cell takes no row away.
 - A vote takes 2 ms to reach the disk, and a crash in that time loses it, with its locks.
 - A counter or the recovery node asks a silent server again after a timeout of four times the
   highest latency, plus 10 ms. The rate is fixed, for each request that waits. README.md says how
@@ -89,7 +89,8 @@ change, and all that's said of a failed comparison is true of a failed change or
   cell that another undecided attempt has locked for writing. If any fail, its no names them all,
   and mentions no lock.
 - A request is tried again only if every server has voted, and every no was for a lock. Before each
-  retry, the counter waits a random time of up to one timeout for each attempt, counting the new one.
+  retry, the counter waits a random time of up to one timeout for each attempt, counting the new
+  one.
 - A forced no ends its request, even for a live counter. So a slow link, or a server that's briefly
   down, can abort a good request, which then has to be entered afresh.
 - A counter works on any number of requests at once. It forgets them in a crash, and a request
@@ -110,4 +111,5 @@ change, and all that's said of a failed comparison is true of a failed change or
   doesn't end a request. So the error names that line, and doesn't call the request empty.
 - If a setting such as `loss` is given twice, the last one holds for the whole run.
 - A line ends with LF or CR LF. Any other line break is refused with its line number, even in a
-  comment: a lone CR, a vertical tab, a form feed, U+001C to U+001E, U+0085, U+2028 and U+2029.
+  comment: a lone CR, a vertical tab, a form feed, U+001C to U+001E, U+0085, U+2028 and U+2029. One
+  CR just before a CR LF, or at the end of the file, hides nothing and is let through.

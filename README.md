@@ -121,7 +121,8 @@ itself affect the exit code.
 ## Scenarios
 
 Times are simulated milliseconds. A value is one word, and `-` is a cell that doesn't exist. A word
-that begins with `#` starts a comment. Declare a node before you name it. `recovery` is always there.
+that begins with `#` starts a comment. Declare a node before you name it. `recovery` is always
+there.
 
 | Line | Meaning |
 |-|-|
@@ -228,7 +229,8 @@ The fates under "Requests" (src/summary.stet):
 The corrections that are chosen for "Corrections not made" (src/summary.stet):
 
 - Given what became of each correction, they're exactly the refused ones with no later one of that
-  cell that was made, in the same order. Keeping that record, and printing the rows, are only tested.
+  cell that was made, in the same order. Keeping that record, and printing the rows, are only
+  tested.
 
 That no two requests have the same name is checked at run time, by the parser and again on each
 submission.
@@ -260,14 +262,15 @@ recovery node stays down, and ones with few attempts.
 A disk never loses what it has finished writing, and an outcome and its writes reach it as one
 change. Messages aren't corrupted. Nothing is saved between runs, and no vote is forgotten within
 one. A day of 100,000 requests takes 5 to 10 seconds and 770 MB. test/growth.sh checks that bursts
-and long lists of faults are as quick. Each append or take reads its whole queue, so filling one with
-10,000 entries, a request each, takes about a second (test/queue.sh), and that grows with the square
-of its length.
+and long lists of faults are as quick. Each append or take reads its whole queue, so filling one
+with 10,000 entries, a request each, takes about a second (test/queue.sh), and that grows with the
+square of its length.
 
-**A node that's down, or a link that's cut or delayed, can make a run take minutes.** Whoever lacks
-an answer asks again at a fixed rate (every 30 ms at the default latency), and each message is
-simulated. So the time grows with the number of requests that wait, times the simulated time that
-each one waits. If requests keep coming during a fault, that's the square of the fault's length.
+**A node that's down, or a link that's cut or delayed, can make a run take minutes.** A counter or
+the recovery node asks a silent server again at a fixed rate (every 30 ms at the default latency),
+and each message is simulated. So the time grows with the number of requests that wait, times the
+simulated time that each one waits. If requests keep coming during a fault, that's the square of the
+fault's length.
 
 - With a node down, a request that needs it waits until it restarts, or the run ends.
 - On a cut link, a counter goes on asking until the link is back, even after recovery has decided.
