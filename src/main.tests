@@ -3,9 +3,29 @@ import server/scenarios { CommandResult, run_command, start_command }
 
 const dead_counter: Str = embed "../examples/dead-counter.txt"
 const dead_counter_output: Str = embed "../test/golden/dead-counter.out"
+const latin_1: [u8] = ['\n', 0xe9]
 
 fn with_tool(scene: fn()) {
-  scenarios.run(main, autostart: false, files: [("dead-counter.txt", dead_counter)], scene)
+  files = [("dead-counter.txt", dead_counter.bytes), ("latin.txt", latin_1)]
+  scenarios.run(main, autostart: false, files: files, scene)
+}
+
+// The two lines that most scenarios in these tests begin with.
+const yard = "server boards offcuts queue\ncounter north south east"
+
+// Plays a scenario, and checks all that it prints.
+fn expect_output(input: Str, stdout: Str, exit_code: u8 = 0) {
+  with_tool(() => {
+    expect run_command("run -", input: input) == CommandResult { exit_code, stdout }
+  })
+}
+
+// Checks that a scenario is refused as bad input, and that nothing but the error is printed.
+fn expect_bad_input(input: Str, error: Str, command: Str = "run -") {
+  with_tool(() => {
+    expect run_command(command, input: input)
+      == CommandResult { exit_code: 2, stderr: "lumberyard: {error}\n" }
+  })
 }
 
 test "recovery prints the outcomes and the failed comparisons" with scenarios {
@@ -63,31 +83,29 @@ test "a generated day settles, and its seed repeats it" with scenarios {
   })
 }
 
-test "bad input exits with 2, and prints nothing else" with scenarios {
-  with_tool(() => {
-    expect run_command("run x")
-      == CommandResult { exit_code: 2, stderr: "lumberyard: \"x\": no such file or folder\n" }
-    expect run_command("run -", input: "server a\nread a/b") == CommandResult {
-      exit_code: 2,
-      stderr: "lumberyard: line 2: this line has to follow a request\n",
-    }
+test "a missing file is bad input" with scenarios {
+  expect_bad_input("", "\"x\": no such file or folder", command: "run x")
+}
 
-    scenarios.write_file("latin", [u8('\n'), 0xe9])
-    expect run_command("run latin")
-      == CommandResult { exit_code: 2, stderr: "lumberyard: line 2: this isn't UTF-8\n" }
-    expect run_command("run - --seed -1").exit_code == 2
-  })
+test "a file that isn't UTF-8 is refused with its line number" with scenarios {
+  expect_bad_input("", "line 2: this isn't UTF-8", command: "run latin.txt")
+}
+
+test "a negative seed exits with 2" with scenarios {
+  with_tool(() => { expect run_command("run - --seed -1").exit_code == 2 })
+}
+
+test "a read can't stand outside a request" with scenarios {
+  expect_bad_input("server a\nread a/b", "line 2: this line has to follow a request")
 }
 
 test "a comparison after a comment and a lone CR isn't skipped" with scenarios {
   order = "server a\ncounter c\nset a/x sold\nrequest r from c at 0\n"
-  with_tool(() => {
-    expect run_command("run -", input: "{order}write a/x mine # note\rcompare a/x free\n")
-      == CommandResult { exit_code: 2, stderr: "lumberyard: line 5: a control character\n" }
-  })
+  input = "{order}write a/x mine # note\rcompare a/x free\n"
+  expect_bad_input(input, "line 5: a control character")
 }
 
-test "nor is one after a form feed or a vertical tab" with scenarios {
+test "a form feed or a vertical tab is refused, in a comment or between words" with scenarios {
   order = "server b\ncounter n\nset b/oak sold\nrequest r from n at 0\n"
   lines = each(
     "# check\u{c}compare b/oak free\nwrite b/oak r\n",
@@ -95,7 +113,7 @@ test "nor is one after a form feed or a vertical tab" with scenarios {
     "take b/saw\u{c}b\n",
   )
 
-  expect_refusal(order + lines, "line 5: a control character")
+  expect_bad_input(order + lines, "line 5: a control character")
 }
 
 test "a reader that goes away ends the tool with 141" with scenarios {
@@ -106,21 +124,11 @@ test "a reader that goes away ends the tool with 141" with scenarios {
   })
 }
 
-const yard = """
-  server boards offcuts queue
-  counter north south
-  set boards/oak free
-  set boards/elm sold
-  """
-
-fn expect_in_yard(orders: Str, expected: CommandResult) {
-  with_tool(() => {
-    expect run_command("run -", input: "{yard}\n{orders}\n") == expected
-  })
-}
+const stocked_yard = "{yard}\nset boards/oak free\nset boards/elm sold"
 
 test "a lock on one board doesn't hide that another is sold" with scenarios {
-  orders = """
+  input = """
+    {stocked_yard}
     request table from north at 0
       write boards/oak table
     request shelf from south at 1
@@ -148,11 +156,12 @@ test "a lock on one board doesn't hide that another is sold" with scenarios {
       boards/oak  table
 
     """
-  expect_in_yard(orders, CommandResult { stdout })
+  expect_output(input, stdout)
 }
 
 test "a board that's about to be written isn't compared" with scenarios {
-  orders = """
+  input = """
+    {stocked_yard}
     attempts 1
     request table from north at 0
       write boards/oak table
@@ -184,11 +193,12 @@ test "a board that's about to be written isn't compared" with scenarios {
       boards/oak  table
 
     """
-  expect_in_yard(orders, CommandResult { stdout })
+  expect_output(input, stdout)
 }
 
 test "a board that's only being read is compared" with scenarios {
-  orders = """
+  input = """
+    {stocked_yard}
     request count from north at 0
       read boards/elm
     request shelf from south at 1
@@ -212,11 +222,12 @@ test "a board that's only being read is compared" with scenarios {
       boards/oak  free
 
     """
-  expect_in_yard(orders, CommandResult { stdout })
+  expect_output(input, stdout)
 }
 
 test "a counter frees a refused order's board while a server is down" with scenarios {
-  orders = """
+  input = """
+    {stocked_yard}
     crash offcuts at 0
     request table from north at 0
       compare boards/oak free
@@ -253,11 +264,12 @@ test "a counter frees a refused order's board while a server is down" with scena
       boards/oak  shelf
 
     """
-  expect_in_yard(orders, CommandResult { stdout })
+  expect_output(input, stdout)
 }
 
 test "the locks stay while every vote so far is a yes" with scenarios {
-  orders = """
+  input = """
+    {stocked_yard}
     set queue/saw running
     attempts 1
     crash offcuts at 0
@@ -294,11 +306,12 @@ test "the locks stay while every vote so far is a yes" with scenarios {
       queue/saw   running
 
     """
-  expect_in_yard(orders, CommandResult { exit_code: 1, stdout })
+  expect_output(input, stdout, exit_code: 1)
 }
 
 test "recovery frees a refused order's board, and still reports it after a restart" with scenarios {
-  orders = """
+  input = """
+    {stocked_yard}
     crash offcuts at 0
     request table from north at 0
       compare boards/oak free
@@ -337,11 +350,12 @@ test "recovery frees a refused order's board, and still reports it after a resta
       boards/oak  shelf
 
     """
-  expect_in_yard(orders, CommandResult { stdout })
+  expect_output(input, stdout)
 }
 
 test "a server that misses the abort asks recovery until it hears" with scenarios {
-  orders = """
+  input = """
+    {stocked_yard}
     crash offcuts at 0
     request table from north at 0
       compare boards/oak free
@@ -376,11 +390,12 @@ test "a server that misses the abort asks recovery until it hears" with scenario
       boards/oak  shelf
 
     """
-  expect_in_yard(orders, CommandResult { exit_code: 1, stdout })
+  expect_output(input, stdout, exit_code: 1)
 }
 
 test "a yes that arrives after the no is freed too" with scenarios {
-  orders = """
+  input = """
+    {stocked_yard}
     crash offcuts at 0
     request table from north at 0
       compare boards/oak free
@@ -414,18 +429,12 @@ test "a yes that arrives after the no is freed too" with scenarios {
       boards/oak  shelf
 
     """
-  expect_in_yard(orders, CommandResult { exit_code: 1, stdout })
-}
-
-fn expect_in_empty_yard(orders: Str, expected: CommandResult) {
-  nodes = "server boards offcuts queue\ncounter north south east"
-  with_tool(() => {
-    expect run_command("run -", input: "{nodes}\n{orders}\n") == expected
-  })
+  expect_output(input, stdout, exit_code: 1)
 }
 
 test "a comparison may give a least or a most" with scenarios {
-  orders = """
+  input = """
+    {yard}
     set boards/oak 900mm
     request fits from north at 0
       compare boards/oak at least 900mm
@@ -450,11 +459,12 @@ test "a comparison may give a least or a most" with scenarios {
       boards/oak  900mm
 
     """
-  expect_in_empty_yard(orders, CommandResult { stdout })
+  expect_output(input, stdout)
 }
 
 test "an amount has to have the line's unit, and stay in range" with scenarios {
-  orders = """
+  input = """
+    {yard}
     set boards/oak 900mm
     set boards/ash 2m
     set boards/elm sold
@@ -497,11 +507,12 @@ test "an amount has to have the line's unit, and stay in range" with scenarios {
       offcuts/count  999999999
 
     """
-  expect_in_empty_yard(orders, CommandResult { stdout })
+  expect_output(input, stdout)
 }
 
 test "a change locks as a write does, and its failure comes before a lock" with scenarios {
-  orders = """
+  input = """
+    {yard}
     attempts 1
     set boards/oak 500mm
     set boards/ash 500mm
@@ -541,11 +552,12 @@ test "a change locks as a write does, and its failure comes before a lock" with 
       boards/oak  1000mm
 
     """
-  expect_in_empty_yard(orders, CommandResult { stdout })
+  expect_output(input, stdout)
 }
 
 test "the servers work out lengths, counts and queue places" with scenarios {
-  orders = """
+  input = """
+    {yard}
     set boards/oak 2400mm
     request table from north at 0
       subtract boards/oak 1800mm
@@ -590,11 +602,12 @@ test "the servers work out lengths, counts and queue places" with scenarios {
       queue/saw      table,shelf-left,shelf-right
 
     """
-  expect_in_empty_yard(orders, CommandResult { stdout })
+  expect_output(input, stdout)
 }
 
 test "a take gives the front entry or the first equal one" with scenarios {
-  orders = """
+  input = """
+    {yard}
     set boards/oak 600mm
     set queue/saw shelves,shelf,table,shelf
     set queue/planer door
@@ -635,11 +648,12 @@ test "a take gives the front entry or the first equal one" with scenarios {
       queue/saw     table,shelf
 
     """
-  expect_in_empty_yard(orders, CommandResult { stdout })
+  expect_output(input, stdout)
 }
 
 test "a change is made once or not at all, despite crashes and repeats" with scenarios {
-  orders = """
+  input = """
+    {yard}
     duplicate 100
     set boards/oak 2400mm
     set queue/saw door
@@ -678,11 +692,12 @@ test "a change is made once or not at all, despite crashes and repeats" with sce
       queue/saw   door,table
 
     """
-  expect_in_empty_yard(orders, CommandResult { stdout })
+  expect_output(input, stdout)
 }
 
 test "a retry works its changes out afresh" with scenarios {
-  orders = """
+  input = """
+    {yard}
     set boards/oak 2400mm
     request table from north at 0
       subtract boards/oak 1000mm
@@ -724,11 +739,12 @@ test "a retry works its changes out afresh" with scenarios {
       queue/saw   table,bench
 
     """
-  expect_in_empty_yard(orders, CommandResult { stdout })
+  expect_output(input, stdout)
 }
 
 test "a stopped run gives the changes of each yes" with scenarios {
-  orders = """
+  input = """
+    {yard}
     set boards/oak 2400mm
     set boards/ash 900mm
     crash offcuts at 0
@@ -766,30 +782,23 @@ test "a stopped run gives the changes of each yes" with scenarios {
       boards/oak  2400mm
 
     """
-  expect_in_empty_yard(orders, CommandResult { exit_code: 1, stdout })
+  expect_output(input, stdout, exit_code: 1)
 }
 
 test "a request can't both write and change a cell" with scenarios {
-  orders = "request table from north at 0\nwrite boards/oak 2400mm\nsubtract boards/oak 600mm"
-  stderr = "lumberyard: line 5: the request already has such a line for 'boards/oak'\n"
-  expect_in_empty_yard(orders, CommandResult { exit_code: 2, stderr })
-}
-
-fn expect_in_small_yard(orders: Str, expected: CommandResult) {
-  nodes = "server boards queue\ncounter north south"
-  with_tool(() => {
-    expect run_command("run -", input: "{nodes}\n{orders}\n") == expected
-  })
+  input =
+    "{yard}\nrequest table from north at 0\nwrite boards/oak 2400mm\nsubtract boards/oak 600mm"
+  expect_bad_input(input, "line 5: the request already has such a line for 'boards/oak'")
 }
 
 test "an append can't have an entry that begins with a hash" with scenarios {
-  orders = "request table from north at 0\nappend queue/saw a,#5"
-  stderr = "lumberyard: line 4: an entry can't begin with '#'\n"
-  expect_in_small_yard(orders, CommandResult { exit_code: 2, stderr })
+  input = "{yard}\nrequest table from north at 0\nappend queue/saw a,#5"
+  expect_bad_input(input, "line 4: an entry can't begin with '#'")
 }
 
 test "requests after a correction see the corrected value" with scenarios {
-  orders = """
+  input = """
+    {yard}
     set boards/oak 2400mm
     request table from north at 0
       subtract boards/oak 600mm
@@ -820,11 +829,12 @@ test "requests after a correction see the corrected value" with scenarios {
       boards/oak  1000mm
 
     """
-  expect_in_small_yard(orders, CommandResult { stdout })
+  expect_output(input, stdout)
 }
 
 test "a correction needs no counter, and may create or remove a cell" with scenarios {
-  orders = """
+  input = """
+    {yard}
     set boards/oak free
     set boards/ash free
     crash north at 0
@@ -849,11 +859,12 @@ test "a correction needs no counter, and may create or remove a cell" with scena
       boards/elm  800mm
 
     """
-  expect_in_small_yard(orders, CommandResult { stdout })
+  expect_output(input, stdout)
 }
 
 test "a correction survives a crash, and a server that's down makes none" with scenarios {
-  orders = """
+  input = """
+    {yard}
     set boards/oak 2400mm
     set boards/oak 2000mm at 100
     crash boards at 100
@@ -888,11 +899,12 @@ test "a correction survives a crash, and a server that's down makes none" with s
       boards/oak  2000mm
 
     """
-  expect_in_small_yard(orders, CommandResult { stdout })
+  expect_output(input, stdout)
 }
 
 test "a correction is in time for a request that's on its way" with scenarios {
-  orders = """
+  input = """
+    {yard}
     set boards/oak 500mm
     request table from north at 0
       subtract boards/oak 600mm
@@ -917,11 +929,12 @@ test "a correction is in time for a request that's on its way" with scenarios {
       queue/saw   table
 
     """
-  expect_in_small_yard(orders, CommandResult { stdout })
+  expect_output(input, stdout)
 }
 
 test "a correction after the stop never happens" with scenarios {
-  orders = """
+  input = """
+    {yard}
     set boards/oak 2000mm at 100
     set boards/oak 1000mm at 101
     stop at 100
@@ -935,11 +948,12 @@ test "a correction after the stop never happens" with scenarios {
       boards/oak  2000mm
 
     """
-  expect_in_small_yard(orders, CommandResult { stdout })
+  expect_output(input, stdout)
 }
 
 test "a queue may get an entry that begins with a hash by a correction" with scenarios {
-  orders = """
+  input = """
+    {yard}
     set queue/saw table,shelf
     set queue/saw shelf,#5,table at 10
     request next from north at 100
@@ -964,17 +978,17 @@ test "a queue may get an entry that begins with a hash by a correction" with sce
       queue/saw  #5,table,no#6
 
     """
-  expect_in_small_yard(orders, CommandResult { stdout })
+  expect_output(input, stdout)
 }
 
 test "a malformed correction is refused with its line number" with scenarios {
-  orders = "set boards/oak 2000mm at 100\nset boards/oak 1500mm at soon"
-  stderr = "lumberyard: line 4: expected milliseconds from 0 to 4294967295, and not 'soon'\n"
-  expect_in_small_yard(orders, CommandResult { exit_code: 2, stderr })
+  input = "{yard}\nset boards/oak 2000mm at 100\nset boards/oak 1500mm at soon"
+  expect_bad_input(input, "line 4: expected milliseconds from 0 to 4294967295, and not 'soon'")
 }
 
 test "a correction is refused from a yes until its server learns the outcome" with scenarios {
-  orders = """
+  input = """
+    {yard}
     set boards/oak 2400mm
     request table from north at 0
       subtract boards/oak 600mm
@@ -999,7 +1013,7 @@ test "a correction is refused from a yes until its server learns the outcome" wi
       boards/oak  1500mm
 
     """
-  expect_in_small_yard(orders, CommandResult { stdout })
+  expect_output(input, stdout)
 }
 
 test "the summary lists a correction that met a lock" with scenarios {
@@ -1037,9 +1051,7 @@ test "the summary lists a correction that met a lock" with scenarios {
       queue/saw   table
 
     """
-  with_tool(() => {
-    expect run_command("run -", input: input) == CommandResult { stdout }
-  })
+  expect_output(input, stdout)
 }
 
 test "the summary lists the refused corrections that no later one made good" with scenarios {
@@ -1089,16 +1101,7 @@ test "the summary lists the refused corrections that no later one made good" wit
       boards/oak  2000mm
 
     """
-  with_tool(() => {
-    expect run_command("run -", input: input) == CommandResult { exit_code: 1, stdout }
-  })
-}
-
-fn expect_refusal(input: Str, error: Str) {
-  with_tool(() => {
-    expect run_command("run -", input: input)
-      == CommandResult { exit_code: 2, stderr: "lumberyard: {error}\n" }
-  })
+  expect_output(input, stdout, exit_code: 1)
 }
 
 const set_for_write = "a request has 'write', not 'set' (opening stock needs a blank line first)"
@@ -1115,10 +1118,10 @@ test "a request's last line can't be a set" with scenarios {
       set offcuts/oak 600mm
 
     """
-  expect_refusal(input, "line 8: {set_for_write}")
+  expect_bad_input(input, "line 8: {set_for_write}")
 }
 
-test "nor can its first" with scenarios {
+test "a request's first line can't be a set" with scenarios {
   input = """
     server boards
     counter north
@@ -1127,11 +1130,12 @@ test "nor can its first" with scenarios {
     write boards/elm table
 
     """
-  expect_refusal(input, "line 4: {set_for_write}")
+  expect_bad_input(input, "line 4: {set_for_write}")
 }
 
 test "a set after a blank line is opening stock" with scenarios {
-  orders = """
+  input = """
+    {yard}
     request table from north at 0
       compare boards/oak free
       write boards/oak table
@@ -1151,10 +1155,10 @@ test "a set after a blank line is opening stock" with scenarios {
       boards/oak  table
 
     """
-  expect_in_small_yard(orders, CommandResult { stdout })
+  expect_output(input, stdout)
 }
 
 test "a typo in a request's first line is blamed on that line" with scenarios {
   input = "server b\ncounter n\nrequest r from n at 0\ncomapre b/oak free\nwrite b/oak r\n"
-  expect_refusal(input, "line 4: no line begins with 'comapre'")
+  expect_bad_input(input, "line 4: no line begins with 'comapre'")
 }
