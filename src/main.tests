@@ -11,17 +11,17 @@ fn with_tool(scene: fn()) {
 }
 
 // The two lines that most scenarios in these tests begin with.
-const yard = "server boards offcuts queue\ncounter north south east"
+pub const yard = "server boards offcuts queue\ncounter north south east"
 
 // Plays a scenario, and checks all that it prints.
-fn expect_output(input: Str, stdout: Str, exit_code: u8 = 0) {
+pub fn expect_output(input: Str, stdout: Str, exit_code: u8 = 0) {
   with_tool(() => {
     expect run_command("run -", input: input) == CommandResult { exit_code, stdout }
   })
 }
 
 // Checks that a scenario is refused as bad input, and that nothing but the error is printed.
-fn expect_bad_input(input: Str, error: Str, command: Str = "run -") {
+pub fn expect_bad_input(input: Str, error: Str, command: Str = "run -") {
   with_tool(() => {
     expect run_command(command, input: input)
       == CommandResult { exit_code: 2, stderr: "lumberyard: {error}\n" }
@@ -83,37 +83,8 @@ test "a generated day settles, and its seed repeats it" with scenarios {
   })
 }
 
-test "a missing file is bad input" with scenarios {
-  expect_bad_input("", "\"x\": no such file or folder", command: "run x")
-}
-
-test "a file that isn't UTF-8 is refused with its line number" with scenarios {
-  expect_bad_input("", "line 2: this isn't UTF-8", command: "run latin.txt")
-}
-
 test "a negative seed exits with 2" with scenarios {
   with_tool(() => { expect run_command("run - --seed -1").exit_code == 2 })
-}
-
-test "a read can't stand outside a request" with scenarios {
-  expect_bad_input("server a\nread a/b", "line 2: this line has to follow a request")
-}
-
-test "a comparison after a comment and a lone CR isn't skipped" with scenarios {
-  order = "server a\ncounter c\nset a/x sold\nrequest r from c at 0\n"
-  input = "{order}write a/x mine # note\rcompare a/x free\n"
-  expect_bad_input(input, "line 5: a control character")
-}
-
-test "a form feed or a vertical tab is refused, in a comment or between words" with scenarios {
-  order = "server b\ncounter n\nset b/oak sold\nrequest r from n at 0\n"
-  lines = each(
-    "# check\u{c}compare b/oak free\nwrite b/oak r\n",
-    "write b/oak r # check\u{b}compare b/oak free\n",
-    "take b/saw\u{c}b\n",
-  )
-
-  expect_bad_input(order + lines, "line 5: a control character")
 }
 
 test "a reader that goes away ends the tool with 141" with scenarios {
@@ -785,17 +756,6 @@ test "a stopped run gives the changes of each yes" with scenarios {
   expect_output(input, stdout, exit_code: 1)
 }
 
-test "a request can't both write and change a cell" with scenarios {
-  input =
-    "{yard}\nrequest table from north at 0\nwrite boards/oak 2400mm\nsubtract boards/oak 600mm"
-  expect_bad_input(input, "line 5: the request already has such a line for 'boards/oak'")
-}
-
-test "an append can't have an entry that begins with a hash" with scenarios {
-  input = "{yard}\nrequest table from north at 0\nappend queue/saw a,#5"
-  expect_bad_input(input, "line 4: an entry can't begin with '#'")
-}
-
 test "requests after a correction see the corrected value" with scenarios {
   input = """
     {yard}
@@ -981,11 +941,6 @@ test "a queue may get an entry that begins with a hash by a correction" with sce
   expect_output(input, stdout)
 }
 
-test "a malformed correction is refused with its line number" with scenarios {
-  input = "{yard}\nset boards/oak 2000mm at 100\nset boards/oak 1500mm at soon"
-  expect_bad_input(input, "line 4: expected milliseconds from 0 to 4294967295, and not 'soon'")
-}
-
 test "a correction is refused from a yes until its server learns the outcome" with scenarios {
   input = """
     {yard}
@@ -1102,63 +1057,4 @@ test "the summary lists the refused corrections that no later one made good" wit
 
     """
   expect_output(input, stdout, exit_code: 1)
-}
-
-const set_for_write = "a request has 'write', not 'set' (opening stock needs a blank line first)"
-
-test "a request's last line can't be a set" with scenarios {
-  input = """
-    server boards offcuts
-    counter north
-    set boards/oak sold
-    request table from north at 0
-      compare boards/oak free
-      write boards/oak table
-      # Record the offcut.
-      set offcuts/oak 600mm
-
-    """
-  expect_bad_input(input, "line 8: {set_for_write}")
-}
-
-test "a request's first line can't be a set" with scenarios {
-  input = """
-    server boards
-    counter north
-    request table from north at 0
-    set boards/oak table
-    write boards/elm table
-
-    """
-  expect_bad_input(input, "line 4: {set_for_write}")
-}
-
-test "a set after a blank line is opening stock" with scenarios {
-  input = """
-    {yard}
-    request table from north at 0
-      compare boards/oak free
-      write boards/oak table
-
-    # Opening stock.
-    set boards/oak free
-    """
-  stdout = """
-          0 ms  north sends table to boards
-         12 ms  north: table committed
-                  boards: yes
-
-    Requests
-      table  committed
-
-    Cells
-      boards/oak  table
-
-    """
-  expect_output(input, stdout)
-}
-
-test "a typo in a request's first line is blamed on that line" with scenarios {
-  input = "server b\ncounter n\nrequest r from n at 0\ncomapre b/oak free\nwrite b/oak r\n"
-  expect_bad_input(input, "line 4: no line begins with 'comapre'")
 }
