@@ -1,4 +1,5 @@
-// These tests run the real main on a simulated machine.
+// These tests run the real main on a simulated machine, and cover its options and exit codes. The
+// tests in runs/ use the same helpers, with a file for each subject.
 import server/scenarios { CommandResult, run_command, start_command }
 
 const dead_counter: Str = embed "../examples/dead-counter.txt"
@@ -21,7 +22,7 @@ pub fn expect_output(input: Str, stdout: Str, exit_code: u8 = 0) {
 }
 
 // Checks that a scenario is refused as bad input, and that nothing but the error is printed.
-pub fn expect_bad_input(input: Str, error: Str, command: Str = "run -") {
+pub fn expect_bad_input(input: [u8], error: Str, command: Str = "run -") {
   with_tool(() => {
     expect run_command(command, input: input)
       == CommandResult { exit_code: 2, stderr: "lumberyard: {error}\n" }
@@ -35,6 +36,69 @@ test "recovery prints the outcomes and the failed comparisons" with scenarios {
   })
 }
 
+test "recovery waits longer for a dead counter on a slow network" with scenarios {
+  input = """
+    server boards
+    counter north
+    latency 100 to 100
+    request table from north at 0
+      write boards/oak table
+    crash north at 1
+    """
+  stdout = """
+          0 ms  north sends table to boards
+          1 ms  north crashes
+       2042 ms  recovery: table committed
+                  boards: yes
+
+    Requests
+      table  committed
+
+    Cells
+      boards/oak  table
+
+    """
+  expect_output(input, stdout)
+}
+
+test "the trace shows a lost part being sent again" with scenarios {
+  day = """
+    server boards queue
+    counter north
+    set boards/oak 2400mm
+    request table from north at 0
+      subtract boards/oak 600mm
+      append queue/saw table
+    drop north to queue from 0 until 1
+
+    """
+  stdout = """
+          0 ms  north sends table to boards, queue
+          0 ms    north -> queue: prepare table [lost]
+          5 ms    north -> boards: prepare table
+         12 ms    boards -> north: vote on table: yes, oak becomes 1800mm
+         35 ms    north -> queue: prepare table
+         42 ms    queue -> north: vote on table: yes, saw gains table at place 1
+         42 ms  north: table committed
+                  boards: yes, oak becomes 1800mm
+                  queue: yes, saw gains table at place 1
+         47 ms    north -> boards: table committed
+         47 ms    north -> queue: table committed
+
+    Requests
+      table  committed  boards: oak becomes 1800mm; queue: saw gains table at place 1
+
+    Cells
+      boards/oak  1800mm
+      queue/saw   table
+
+    """
+  with_tool(() => {
+    scenarios.write_file("day.txt", day)
+    expect run_command("run day.txt --trace") == CommandResult { stdout }
+  })
+}
+
 test "the trace shows the delayed request getting the forced no" with scenarios {
   with_tool(() => {
     lines = run_command("run dead-counter.txt --trace").stdout
@@ -44,6 +108,59 @@ test "the trace shows the delayed request getting the forced no" with scenarios 
           + "   1410 ms    queue -> south: vote on shelf: no, forced [south is down]\n"
       )
   })
+}
+
+test "a request that's never sent is not done, and the run exits with 0" with scenarios {
+  input = """
+    server boards
+    counter north south
+    set boards/oak free
+    crash north at 0
+    request table from north at 10
+      write boards/oak table
+    request shelf from south at 101
+      write boards/oak shelf
+    stop at 100
+    """
+  stdout = """
+          0 ms  north crashes
+         10 ms  north is down, and can't send table
+
+    Stopped at 100 ms.
+
+    Requests
+      table  not done  it reached no server's disk
+      shelf  not done  it reached no server's disk
+
+    Cells
+      boards/oak  free
+
+    """
+  expect_output(input, stdout)
+}
+
+test "a request that's undecided at the default stop makes the run exit with 1" with scenarios {
+  input = """
+    server boards
+    counter north
+    set boards/oak free
+    loss 100
+    request table from north at 50
+      write boards/oak table
+    """
+  stdout = """
+         50 ms  north sends table to boards
+
+    Stopped at 60050 ms.
+
+    Requests
+      table  undecided  boards: no vote yet
+
+    Cells
+      boards/oak  free
+
+    """
+  expect_output(input, stdout, exit_code: 1)
 }
 
 test "a run that leaves a server waiting exits with 1" with scenarios {

@@ -217,6 +217,41 @@ test "a correction is refused from a yes until its server learns the outcome" wi
   expect_output(input, stdout)
 }
 
+test "a correction to the same value is made under a read, but not under a write" with scenarios {
+  input = """
+    server boards
+    counter north
+    set boards/ash free
+    set boards/oak free
+    request table from north at 0
+      read boards/ash
+      write boards/oak table
+    set boards/ash sold at 8
+    set boards/ash free at 9
+    set boards/oak free at 10
+    """
+  stdout = """
+          0 ms  north sends table to boards
+          8 ms  boards has ash locked, and can't set it
+          9 ms  boards sets ash to free (was free)
+         10 ms  boards has oak locked, and can't set it
+         12 ms  north: table committed
+                  boards: yes, ash is free
+
+    Requests
+      table  committed
+
+    Corrections not made
+      boards/oak to free at 10 ms: the cell was locked
+
+    Cells
+      boards/ash  free
+      boards/oak  table
+
+    """
+  expect_output(input, stdout)
+}
+
 test "the summary lists a correction that met a lock" with scenarios {
   input = """
     server boards queue

@@ -10,6 +10,37 @@ test "a file that isn't UTF-8 is refused with its line number" with scenarios {
   expect_bad_input("", "line 2: this isn't UTF-8", command: "run latin.txt")
 }
 
+test "a line that isn't UTF-8 is blamed ahead of an earlier mistake" with scenarios {
+  expect_bad_input(concat(["saw boards\n", [u8(0xe9)]]), "line 2: this isn't UTF-8")
+}
+
+test "a scenario may begin with a byte order mark, or two" with scenarios {
+  marks = "\u{feff}".repeat(each(1, 2))
+  expect_output("{marks}server boards\nset boards/oak free", "\nCells\n  boards/oak  free\n")
+}
+
+test "one stray CR is let through before a CR LF, or at the end of the file" with scenarios {
+  input = "server boards\r\ncounter north\r\r\nrequest table from north at 0\r\n"
+    + "  compare boards/oak free\r\n  write boards/oak table\r\n \t\r\nset boards/oak free\r"
+  stdout = """
+          0 ms  north sends table to boards
+         12 ms  north: table committed
+                  boards: yes
+
+    Requests
+      table  committed
+
+    Cells
+      boards/oak  table
+
+    """
+  expect_output(input, stdout)
+}
+
+test "two stray CRs at the end of a line are refused" with scenarios {
+  expect_bad_input("server boards\r\r{each("\r\n", "")}", "line 1: a control character")
+}
+
 test "a comparison after a comment and a lone CR isn't skipped" with scenarios {
   order = "server a\ncounter c\nset a/x sold\nrequest r from c at 0\n"
   input = "{order}write a/x mine # note\rcompare a/x free\n"
@@ -34,6 +65,16 @@ test "a read can't stand outside a request" with scenarios {
 test "a typo in a request's first line is blamed on that line" with scenarios {
   input = "server b\ncounter n\nrequest r from n at 0\ncomapre b/oak free\nwrite b/oak r\n"
   expect_bad_input(input, "line 4: no line begins with 'comapre'")
+}
+
+test "a wrong word before a cell is blamed, and not the request above it" with scenarios {
+  input = "server queue\ncounter north\nrequest next from north at 0\n  drop queue/saw\n"
+  expect_bad_input(input, "line 4: expected 'drop NODE to NODE from MS until MS'")
+}
+
+test "an empty request is blamed ahead of a bad setting after it" with scenarios {
+  input = "server queue\ncounter north\nrequest next from north at 0\nloss 101\n"
+  expect_bad_input(input, "line 3: the request has nothing to compare, read or write")
 }
 
 test "a request can't both write and change a cell" with scenarios {
