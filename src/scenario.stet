@@ -92,28 +92,44 @@ table usage(word: Str) -> Str? {
 }
 
 fn Parser.read_line(edit self, line: Str) {
-  for c in line.chars {
-    if breaks_line(c) { fail @invalid("a control character") }
+  (content, comment) = split_at_comment(line)
+  if content.chars.any(is_control) or comment.chars.any(breaks_line) {
+    fail @invalid("a control character")
   }
 
-  var words = line.words().list()
-  if words.is_empty() { @is_after_blank = true }
-  if words.find_where(word => word.starts_with("#")) is some(comment) { words.truncate(comment) }
-  first = words.first() else return
-  for word in words {
-    for c in word.chars {
-      if c.is_unsafe_to_print() { fail @invalid("a control character") }
-    }
+  if not content.is_blank() {
+    @read_words(content.words().list())
+    @is_after_blank = false
+  } else if comment.is_empty() {
+    @is_after_blank = true
+  }
+}
+
+// A comment runs from the first word that begins with `#`.
+fn split_at_comment(line: Str) -> (Str, Str) {
+  for at, byte in line.bytes {
+    if byte == '#' and (at == 0 or line[at - 1].is_space()) { return (line[..at], line[at..]) }
   }
 
+  (line, "")
+}
+
+fn is_control(c: Char) -> Bool { c.is_unsafe_to_print() and c != '\t' }
+
+// An editor or a terminal may show these as ending the line, so not even a comment can have one.
+fn breaks_line(c: Char) -> Bool {
+  c is '\u{b}' | '\u{c}' | '\r' | '\u{1c}'..='\u{1e}' | '\u{85}' | '\u{2028}' | '\u{2029}'
+}
+
+fn Parser.read_words(edit self, words: [Str]) {
+  first = words[0]
   if @request is not none and not @is_after_blank and is_untimed_set(words) {
     fail @invalid("a request has 'write', not 'set' (opening stock needs a blank line first)")
   }
 
-  @is_after_blank = false
   if ends_request(words) { @finish_request() }
 
-  match words[..] {
+  match words {
     ["server", _, ..] => for name in words[1..] { @add_server(name) }
     ["counter", _, ..] => for name in words[1..] { @add_counter(name) }
     ["set", cell, value] => @set(cell, value)
@@ -149,11 +165,6 @@ fn Parser.read_line(edit self, line: Str) {
       fail @invalid("expected '{form}'")
     }
   }
-}
-
-// An editor or a terminal may show these as ending the line, so not even a comment can have one.
-fn breaks_line(c: Char) -> Bool {
-  c is '\u{b}' | '\u{c}' | '\r' | '\u{1c}'..='\u{1e}' | '\u{85}' | '\u{2028}' | '\u{2029}'
 }
 
 fn is_untimed_set(words: [Str]) -> Bool {
