@@ -67,30 +67,6 @@ type Parser {
   request_names: Set<Text> = Set(),
 }
 
-table usage(word: Str) -> Str? {
-  "server"    => "server NAME..."
-  "counter"   => "counter NAME..."
-  "set"       => "set SERVER/KEY VALUE"
-  "request"   => "request NAME from COUNTER at MS"
-  "compare"   => "compare SERVER/KEY VALUE"
-  "read"      => "read SERVER/KEY"
-  "write"     => "write SERVER/KEY VALUE"
-  "add"       => "add SERVER/KEY AMOUNT"
-  "subtract"  => "subtract SERVER/KEY AMOUNT"
-  "append"    => "append SERVER/KEY ENTRIES"
-  "take"      => "take SERVER/KEY [ENTRY]"
-  "crash"     => "crash NODE at MS"
-  "restart"   => "restart NODE at MS"
-  "drop"      => "drop NODE to NODE from MS until MS"
-  "delay"     => "delay NODE to NODE by MS from MS until MS"
-  "latency"   => "latency MS to MS"
-  "loss"      => "loss PERCENT"
-  "duplicate" => "duplicate PERCENT"
-  "attempts"  => "attempts COUNT"
-  "stop"      => "stop at MS"
-  else        => none
-}
-
 fn Parser.read_line(edit self, line: Str) {
   (content, comment) = split_at_comment(line)
   if content.chars.any(is_control) or comment.chars.any(breaks_line) {
@@ -121,27 +97,59 @@ fn breaks_line(c: Char) -> Bool {
   c is '\u{b}' | '\u{c}' | '\r' | '\u{1c}'..='\u{1e}' | '\u{85}' | '\u{2028}' | '\u{2029}'
 }
 
-fn Parser.read_words(edit self, words: [Str]) {
-  first = words[0]
-  if @request is not none and not @is_after_blank and is_untimed_set(words) {
-    fail @invalid("a request has 'write', not 'set' (opening stock needs a blank line first)")
-  }
+// What a line does to the request above it.
+type Role =
+  | continues
+  | ends
+  | ends_after_blank  // Straight after a request's line, it's refused as a slip for `write`.
+  // With a cell for its second word, it's a mistyped line of the request, such as `drop queue/saw`.
+  // If that ended the request, the error could call the request empty, and not name the typo.
+  | ends_unless_cell
 
-  if ends_request(words) { @finish_request() }
+// Each kind of line, whether or not it's well formed, with the form that an error asks for. A new
+// kind needs a row here, and an arm in `read_words`.
+table kind_of(words: [Str]) -> (Role, Str)? {
+  ["server", ..]                    => (:ends_unless_cell, "server NAME...")
+  ["counter", ..]                   => (:ends_unless_cell, "counter NAME...")
+  ["set", _, _, "at", ..]           => (:ends, "set SERVER/KEY VALUE at MS")
+  ["set", _, "at", _]               => (:ends, "set SERVER/KEY VALUE at MS")
+  ["set", ..]                       => (:ends_after_blank, "set SERVER/KEY VALUE")
+  ["request", _, "from", ..]        => (:ends, "request NAME from COUNTER at MS")
+  ["request", ..]                   => (:ends_unless_cell, "request NAME from COUNTER at MS")
+  ["compare", _, "at", "least", ..] => (:continues, "compare SERVER/KEY at least AMOUNT")
+  ["compare", _, "at", "most", ..]  => (:continues, "compare SERVER/KEY at most AMOUNT")
+  ["compare", ..]                   => (:continues, "compare SERVER/KEY VALUE")
+  ["read", ..]                      => (:continues, "read SERVER/KEY")
+  ["write", ..]                     => (:continues, "write SERVER/KEY VALUE")
+  ["add", ..]                       => (:continues, "add SERVER/KEY AMOUNT")
+  ["subtract", ..]                  => (:continues, "subtract SERVER/KEY AMOUNT")
+  ["append", ..]                    => (:continues, "append SERVER/KEY ENTRIES")
+  ["take", ..]                      => (:continues, "take SERVER/KEY [ENTRY]")
+  ["crash", ..]                     => (:ends_unless_cell, "crash NODE at MS")
+  ["restart", ..]                   => (:ends_unless_cell, "restart NODE at MS")
+  ["drop", ..]                      => (:ends_unless_cell, "drop NODE to NODE from MS until MS")
+  ["delay", ..]                     => (:ends_unless_cell, "delay NODE to NODE by MS from MS until MS")
+  ["latency", ..]                   => (:ends_unless_cell, "latency MS to MS")
+  ["loss", ..]                      => (:ends_unless_cell, "loss PERCENT")
+  ["duplicate", ..]                 => (:ends_unless_cell, "duplicate PERCENT")
+  ["attempts", ..]                  => (:ends_unless_cell, "attempts COUNT")
+  ["stop", ..]                      => (:ends_unless_cell, "stop at MS")
+  else                              => none
+}
+
+fn Parser.read_words(edit self, words: [Str]) {
+  (role, usage) = kind_of(words) else fail @invalid("no line begins with '{words[0]}'")
+  if @request is not none and @ends_request(role, words) { @finish_request() }
 
   match words {
     ["server", _, ..] => for name in words[1..] { @add_server(name) }
     ["counter", _, ..] => for name in words[1..] { @add_counter(name) }
     ["set", cell, value] => @set(cell, value)
     ["set", cell, value, "at", at] => @add_event(at, :correct(@correction(cell, value)))
-    ["set", _, _, "at", ..] | ["set", _, "at", _] =>
-      fail @invalid("expected 'set SERVER/KEY VALUE at MS'")
     ["request", name, "from", counter, "at", at] => @start_request(name, counter, at)
     ["compare", cell, value] => @add_item(cell, :compare(:equal(value_of(value))))
     ["compare", cell, "at", "least", least] => @add_item(cell, :compare(:at_least(@amount(least))))
     ["compare", cell, "at", "most", most] => @add_item(cell, :compare(:at_most(@amount(most))))
-    ["compare", _, "at", bound, ..] if bound is "least" | "most" =>
-      fail @invalid("expected 'compare SERVER/KEY at {bound} AMOUNT'")
     ["read", cell] => @add_item(cell, :fetch)
     ["write", cell, value] => @add_item(cell, :write(:put(value_of(value))))
     ["add", cell, more] => @add_change(cell, :add(@amount(more)))
@@ -160,25 +168,19 @@ fn Parser.read_words(edit self, words: [Str]) {
     ["duplicate", percent] => @scenario.network.duplication = @percent(percent)
     ["attempts", count] => @scenario.attempt_limit = @attempt_limit(count)
     ["stop", "at", at] => @scenario.stop_at = @millis(at)
-    else => {
-      form = usage(first) else fail @invalid("no line begins with '{first}'")
-      fail @invalid("expected '{form}'")
-    }
+    else => fail @invalid("expected '{usage}'")
   }
 }
 
-fn is_untimed_set(words: [Str]) -> Bool {
-  words is ["set", ..] and words is not [_, _, _, "at", ..] | [_, _, "at", _]
-}
-
-// A line that may be a mistyped one of the request's own doesn't end it. Otherwise the request
-// could be refused as empty, before that line was.
-fn ends_request(words: [Str]) -> Bool {
-  match words {
-    [] | ["compare" | "read" | "write" | "add" | "subtract" | "append" | "take", ..] => false
-    ["set", ..] | ["request", _, "from", ..] => true
-    [_, cell, ..] if cell.has('/') => false  // No other sound line has a slash there.
-    [first, ..] => usage(first) is not none
+// Fails if the line can neither end the open request nor belong to it.
+fn Parser.ends_request(self, role: Role, words: [Str]) -> Bool {
+  match role {
+    :continues => false
+    :ends => true
+    :ends_after_blank if @is_after_blank => true
+    :ends_after_blank =>
+      fail @invalid("a request has 'write', not 'set' (opening stock needs a blank line first)")
+    :ends_unless_cell => words.size == 1 or not words[1].has('/')
   }
 }
 
