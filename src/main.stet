@@ -2,7 +2,7 @@ import cli
 import io
 import system
 import ./generate
-import ./scenario { Invalid, Scenario }
+import ./scenario { Invalid }
 import ./simulation
 import ./summary
 import ./timeline
@@ -41,7 +41,7 @@ fn main() -> u8 {
 }
 
 fn run_file(file: cli.FileOrDash, options: Run) -> u8 {
-  plan = load(file) catch e {
+  plan = scenario.parse(read_text(file)) catch e {
     return match e {
       Invalid(invalid) => report_error(bad_input, "line {invalid.line_number}: {invalid.problem}")
       io.Error(reason) => report_error(bad_input, "{reason}")
@@ -72,7 +72,12 @@ fn print_day(options: Generate) -> u8 {
   0
 }
 
-fn load(file: cli.FileOrDash) -> Scenario {
+// This reads by lines so that it can name one that isn't UTF-8. It joins them again, and doesn't
+// parse as it goes, so that a file in the wrong encoding is refused for that before anything else.
+//
+// Both this and `parse` drop a CR from each line's end. That's what lets one stray CR through
+// before a CR LF, or at the end of the file.
+fn read_text(file: cli.FileOrDash) -> Text {
   var text = "", line_number = 0
   io.reader_or_stdin(file.path()).each_line(line => {
     line_number += 1
@@ -80,7 +85,7 @@ fn load(file: cli.FileOrDash) -> Scenario {
     text.push('\n')
   })
 
-  scenario.parse(text)
+  text
 }
 
 fn report_lost_output(e: io.Error) -> u8 {
