@@ -7,9 +7,8 @@ import ./generate
 import ./line_model
 import ./protocol { Attempt, Findings, KeyedReceipt, Node, Report, Request, Vote }
 import ./scenario { Correction, Event, Scenario }
-import ./server { Verdict }
 import ./server_model { ServerModel }
-import ./simulation { Ending, Happening }
+import ./simulation { CorrectionRecord, Ending, Happening }
 import ./summary
 import ./timeline { attempt_name, receipt_text, vote_text }
 
@@ -23,7 +22,7 @@ type Model {
   servers: Map<Text, ServerModel> = Map(),
   down_servers: Set<Text> = Set(),
   requests: Map<Text, Request> = Map(),
-  corrections: List<(Int, Correction, Verdict?)> = [],  // There's no verdict if the server is down.
+  corrections: List<CorrectionRecord> = [],
   reports: Map<Attempt, Report> = Map(),
   committed: Set<Text> = Set(),
   told_votes: Map<(Text, Attempt), Vote> = Map(),
@@ -63,8 +62,7 @@ fn Model.observe(edit self, now: Int, happening: Happening) {
       @down_servers.add(name)
     }
     :restarted(:server(name)) => { @down_servers.swap_remove(name) }
-    :keyed_in(correction, verdict) => @correct(now, correction, verdict)
-    :missed(correction) => @correct(now, correction, none)
+    :keyed_in(record) => @correct(now, record)
     :delivered(packet) => {
       @check_packet(now, packet)
       if packet.to is :server(name) { @servers[name].receive(now, packet.message) }
@@ -119,22 +117,24 @@ fn Model.write(edit self, server: Text, key: Text, value: Text?) {
 }
 
 // A correction that's made comes after every commit that has been reported, and before the rest.
-fn Model.correct(edit self, now: Int, correction: Correction, verdict: Verdict?) {
-  Correction { server, key, value } = correction
-  @corrections.push((now, correction, verdict))
-  expect (verdict is none) == @down_servers.has(server)
-  if verdict is not none { expect verdict == @servers[server].correct(key, value) }
-  if verdict is some(:made(was)) {
+fn Model.correct(edit self, now: Int, record: CorrectionRecord) {
+  Correction { server, key, value } = record.correction
+  @corrections.push(record)
+  expect record.at == now
+  expect (record.result == :server_down) == @down_servers.has(server)
+  if record.result == :cell_locked { expect @servers[server].correct(key, value) == :locked }
+  if record.result is :made(was) {
+    expect @servers[server].correct(key, value) == :made(was)
     expect was == @cells.get((server, key))
     @write(server, key, value)
   }
 }
 
-// Each correction that was due has had its one turn, on time and in the file's order.
+// Each correction that was due was keyed in once, on time and in the file's order.
 fn Model.compare_with_corrections(self, plan: Scenario, end: Int) {
   due = plan.events.filter(event => event.action is :correct(_) and event.at <= end)
   expect due.sorted_by(event => event.at)
-    == @corrections.map(((at, correction, _)) => Event { at, action: :correct(correction) })
+    == @corrections.map(it => Event { at: it.at, action: :correct(it.correction) })
 }
 
 // No commit releases a lock before its first report, so the reports give an order for the commits.
@@ -243,12 +243,14 @@ fn Model.fate(self, request: Text, cluster: Cluster) -> Text {
 // A row for each refused correction, unless a later one of that cell was made.
 fn Model.corrections_not_made(self) -> List<Text> {
   var rows = List<Text>()
-  for (at, Correction { server, key, value }, verdict) in @corrections {
-    if verdict is some(:made(_)) {
+  for record in @corrections {
+    Correction { server, key, value } = record.correction
+    if record.result is :made(_) {
       rows.retain(row => not row.starts_with("{server}/{key} to "))
     } else {
-      reason = if verdict is none { "the server was down" } else { "the cell was locked" }
-      rows.push("{server}/{key} to {value else "-"} at {at} ms: {reason}")
+      was_down = record.result == :server_down
+      reason = if was_down { "the server was down" } else { "the cell was locked" }
+      rows.push("{server}/{key} to {value else "-"} at {record.at} ms: {reason}")
     }
   }
 
@@ -490,11 +492,11 @@ test "the scrambles with corrections reach each thing that can become of one" {
   for seed in 0..100 {
     model = audit(scramble(u64(seed), :with_corrections), u64(seed))
     listed += model.corrections_not_made().size
-    for (_, _, verdict) in model.corrections {
-      match verdict {
-        some(:made(_)) => made += 1
-        some(:locked) => locked += 1
-        none => missed += 1
+    for record in model.corrections {
+      match record.result {
+        :made(_) => made += 1
+        :cell_locked => locked += 1
+        :server_down => missed += 1
       }
     }
   }
@@ -719,7 +721,7 @@ test "a board may be corrected at any moment of a cut, and the cut is never made
       """
     model = audit(text, 1)
     look = model.reports[Attempt { request: "look", number: 1, servers: ["boards"] }]
-    is_made = model.corrections[0].2 is some(:made(_))
+    is_made = model.corrections[0].result is :made(_)
     expect vote_text(look.votes["boards"]) == "yes, oak is {if is_made { 500 } else { 1800 }}mm"
 
     // The request reaches the server at 5 ms, just after any correction of that time.

@@ -18,7 +18,7 @@ pub data Disk {
 // A vote that's on its way to the disk.
 pub data Draft { vote: Vote, locked: Part, asker: Node }
 
-// What became of a correction.
+// A server's answer to a correction.
 pub type Verdict = made(was: Value) | locked
 
 pub type Server {

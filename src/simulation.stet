@@ -2,9 +2,8 @@
 import random
 import ./cluster { Announcement, Cluster, Job, Packet }
 import ./link { Link }
-import ./protocol { Node, Request, Timer }
+import ./protocol { Node, Request, Timer, Value }
 import ./scenario { Action, Correction, Network, Scenario }
-import ./server { Verdict }
 
 const disk_ms = 2
 
@@ -15,8 +14,7 @@ const run_patience = 2000
 pub type Happening =
   | submitted(counter: Text, Request)
   | turned_away(counter: Text, Request)  // The counter is down.
-  | keyed_in(Correction, Verdict)
-  | missed(Correction)  // The server is down.
+  | keyed_in(CorrectionRecord)
   | crashed(Node)
   | restarted(Node)
   | announced(Announcement)
@@ -24,12 +22,13 @@ pub type Happening =
   | lost(Packet)
   | unheard(Packet)  // The receiver is down.
 
-// What became of a correction when it was due. There's no verdict if its server was down.
-pub data Turn { at: Int, correction: Correction, verdict: Verdict? }
+// What became of a correction when it was due.
+pub data CorrectionRecord { at: Int, correction: Correction, result: CorrectionResult }
+pub type CorrectionResult = made(was: Value) | cell_locked | server_down
 
 pub data Ending {
   cluster: Cluster,
-  turns: List<Turn>,  // In the timeline's order.
+  corrections: List<CorrectionRecord>,  // In the timeline's order.
   // The time limit, if it came while there was still something to do.
   stopped_at: Int?,
 }
@@ -91,11 +90,11 @@ type World {
   down: Set<Node> = Set(),
   crash_counts: Map<Node, Int> = Map(),  // A timer dies with the life that it was set in.
   happenings: List<Happening> = [],
-  turns: List<Turn> = [],
+  corrections: List<CorrectionRecord> = [],
 }
 
 fn World.end(take self, stopped_at: Int?) -> Ending {
-  Ending { cluster: @cluster, turns: @turns, stopped_at }
+  Ending { cluster: @cluster, corrections: @corrections, stopped_at }
 }
 
 fn World.schedule(edit self, at: Int, take step: Step) {
@@ -108,7 +107,7 @@ fn World.life(self, node: Node) -> Int { @crash_counts.get(node) else 0 }
 fn World.perform(edit self, step: Step) {
   match step {
     :scripted(:submit(counter, request)) => @submit(counter, request)
-    :scripted(:correct(correction)) => @correct(correction)
+    :scripted(:correct(correction)) => @key_in(correction)
     :scripted(:crash(node)) => @crash(node)
     :scripted(:restart(node)) => @restart(node)
     :arrive(packet, is_last_copy) => @arrive(packet, is_last_copy)
@@ -125,14 +124,17 @@ fn World.submit(edit self, counter: Text, request: Request) {
   }
 }
 
-fn World.correct(edit self, correction: Correction) {
-  if @down.has(:server(correction.server)) {
-    @happenings.push(:missed(correction))
-    @turns.push(Turn { at: @now, correction, verdict: none })
-  } else {
-    verdict = @cluster.correct(correction.server, correction.key, correction.value)
-    @happenings.push(:keyed_in(correction, verdict))
-    @turns.push(Turn { at: @now, correction, verdict })
+fn World.key_in(edit self, correction: Correction) {
+  record = CorrectionRecord { at: @now, correction, result: @correct(correction) }
+  @happenings.push(:keyed_in(record))
+  @corrections.push(record)
+}
+
+fn World.correct(edit self, correction: Correction) -> CorrectionResult {
+  if @down.has(:server(correction.server)) { return :server_down }
+  match take @cluster.correct(correction.server, correction.key, correction.value) {
+    :made(was) => :made(was)
+    :locked => :cell_locked
   }
 }
 

@@ -3,7 +3,7 @@ import unicode
 import ./cluster { Cluster, are_on_disk, has_final_no, is_outcome, is_true_report, vote_on_disk }
 import ./protocol { Attempt, Report, Vote }
 import ./scenario { Correction, Scenario }
-import ./simulation { Ending, Turn }
+import ./simulation { Ending, CorrectionRecord }
 import ./tally
 import ./timeline { attempt_name, receipt_text, value_text, vote_text }
 
@@ -102,22 +102,22 @@ fn keep_later(edit latest: Map<Text, Attempt>, attempt: Attempt) {
 }
 
 // The refused corrections that no later one of the same cell has made good.
-fn not_made(turns: [Turn]) -> List<Turn> {
-  claim result == owed_from(turns, 0)
+fn not_made(records: [CorrectionRecord]) -> List<CorrectionRecord> {
+  claim result == owed_from(records, 0)
 
-  var corrected = Set<(Text, Text)>(), listed = List<Turn>()
-  for at, turn in reverse turns {
+  var corrected = Set<(Text, Text)>(), listed = List<CorrectionRecord>()
+  for at, record in reverse records {
     invariant every server: Text, key: Text {
-      corrected.has((server, key)) == is_made_from(turns, at, server, key)
+      corrected.has((server, key)) == is_made_from(records, at, server, key)
     }
 
-    invariant listed.reversed() == owed_from(turns, at)
+    invariant listed.reversed() == owed_from(records, at)
 
-    cell = (turn.correction.server, turn.correction.key)
-    if turn.verdict is some(:made(_)) {
+    cell = (record.correction.server, record.correction.key)
+    if record.result is :made(_) {
       corrected.add(cell)
     } else if not corrected.has(cell) {
-      listed.push(turn)
+      listed.push(record)
     }
   }
 
@@ -125,21 +125,21 @@ fn not_made(turns: [Turn]) -> List<Turn> {
 }
 
 // In order, each refused correction from `start` on, unless a later one of that cell was made.
-spec fn owed_from(turns: [Turn], start: Int) -> [Turn] {
-  decreases turns.size - start
+spec fn owed_from(records: [CorrectionRecord], start: Int) -> [CorrectionRecord] {
+  decreases records.size - start
 
-  turn = turns.get(start) else return []
-  is_owed = turn.verdict is none | some(:locked)
-    and not is_made_from(turns, start + 1, turn.correction.server, turn.correction.key)
-  if is_owed { [turn] + owed_from(turns, start + 1) } else { owed_from(turns, start + 1) }
+  record = records.get(start) else return []
+  is_owed = record.result is :cell_locked | :server_down
+    and not is_made_from(records, start + 1, record.correction.server, record.correction.key)
+  if is_owed { [record] + owed_from(records, start + 1) } else { owed_from(records, start + 1) }
 }
 
-spec fn is_made_from(turns: [Turn], start: Int, server: Text, key: Text) -> Bool {
-  any at, turn in turns {
+spec fn is_made_from(records: [CorrectionRecord], start: Int, server: Text, key: Text) -> Bool {
+  any at, record in records {
     at >= start
-      and turn.verdict is some(:made(_))
-      and turn.correction.server == server
-      and turn.correction.key == key
+      and record.result is :made(_)
+      and record.correction.server == server
+      and record.correction.key == key
   }
 }
 
@@ -153,7 +153,7 @@ pub fn summarize(scenario: Scenario, ending: Ending) -> Summary {
   if ending.stopped_at is some(limit) { text.add("\nStopped at {limit} ms.\n") }
   text.add(section("Requests", requests.map((name, fate) => request_row(cluster, name, fate))))
   text.add(section("Servers still waiting for an outcome", waiting))
-  text.add(section("Corrections not made", not_made(ending.turns).map(correction_row)))
+  text.add(section("Corrections not made", not_made(ending.corrections).map(correction_row)))
   text.add(section("Cells", cell_rows(cluster)))
   is_settled = waiting.is_empty() and not requests.any((_, fate) => fate is :undecided(_))
   Summary { text, is_settled }
@@ -211,10 +211,15 @@ fn waiting_rows(cluster: Cluster) -> List<List<Text>> {
 }
 
 // It's all one column, so that nothing is padded.
-fn correction_row(turn: Turn) -> List<Text> {
-  Correction { server, key, value } = turn.correction
-  reason = if turn.verdict is none { "the server was down" } else { "the cell was locked" }
-  ["{server}/{key} to {value_text(value)} at {turn.at} ms: {reason}"]
+fn correction_row(record: CorrectionRecord) -> List<Text> {
+  Correction { server, key, value } = record.correction
+  reason = match record.result {
+    :cell_locked => "the cell was locked"
+    :server_down => "the server was down"
+    :made(_) => panic("only a refused correction has a row")
+  }
+
+  ["{server}/{key} to {value_text(value)} at {record.at} ms: {reason}"]
 }
 
 fn cell_rows(cluster: Cluster) -> List<List<Text>> {

@@ -1,7 +1,8 @@
 // Words for what happens in a run.
 import ./cluster { Announcement, Packet }
 import ./protocol { Attempt, Check, KeyedReceipt, Message, Node, Value, Vote }
-import ./simulation { Happening }
+import ./scenario { Correction }
+import ./simulation { CorrectionRecord, Happening }
 
 const time_width = 7
 const indent = " ".repeat(time_width + 7)
@@ -13,10 +14,7 @@ pub fn describe(at: Int, happening: Happening, with_messages: Bool) -> Text {
     :submitted(counter, request) =>
       "{counter} sends {request.name} to {request.parts.keys().join(", ")}"
     :turned_away(counter, request) => "{counter} is down, and can't send {request.name}"
-    :keyed_in(it, :made(was)) =>
-      "{it.server} sets {it.key} to {value_text(it.value)} (was {value_text(was)})"
-    :keyed_in(it, :locked) => "{it.server} has {it.key} locked, and can't set it"
-    :missed(it) => "{it.server} is down, and can't set {it.key}"
+    :keyed_in(record) => correction_text(record)
     :crashed(node) => "{node_name(node)} crashes"
     :restarted(node) => "{node_name(node)} restarts"
     :announced(announcement) => announcement_text(announcement)
@@ -69,6 +67,15 @@ fn failure_text(check: Check) -> Text {
     :change(:append(entries)) => "can't append {entries}"
     :change(:remove(none)) => "can't take"
     :change(:remove(some(entry))) => "can't take {entry}"
+  }
+}
+
+fn correction_text(record: CorrectionRecord) -> Text {
+  Correction { server, key, value } = record.correction
+  match record.result {
+    :made(was) => "{server} sets {key} to {value_text(value)} (was {value_text(was)})"
+    :cell_locked => "{server} has {key} locked, and can't set it"
+    :server_down => "{server} is down, and can't set {key}"
   }
 }
 
