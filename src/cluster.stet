@@ -86,11 +86,11 @@ pub type Cluster {
 
   // An attempt is made only after each earlier one has aborted for nothing but locks.
   claim every _, counter in @counters {
-    every attempt, _ in counter.open { is_in_turn(@servers, attempt) }
+    every attempt, _ in counter.open { is_in_order(@servers, attempt) }
   }
-  claim every _, packet in @traffic.packets { asks_in_turn(@servers, packet.message) }
-  claim every attempt, _ in @recovery.tallies { is_in_turn(@servers, attempt) }
-  claim every _, server in @servers { votes_in_turn(@servers, server) }
+  claim every _, packet in @traffic.packets { asks_in_order(@servers, packet.message) }
+  claim every attempt, _ in @recovery.tallies { is_in_order(@servers, attempt) }
+  claim every _, server in @servers { votes_in_order(@servers, server) }
 
 pub spec fn vote_on_disk(servers: Map<Text, Server>, name: Text, attempt: Attempt) -> Vote? {
   if servers.get(name) is some(server) { server.disk.votes.get(attempt) } else { none }
@@ -190,7 +190,7 @@ proof fn truths_last(before: Map<Text, Server>, after: Map<Text, Server>) {
 proof fn a_held_no_is_on_disk(servers: Map<Text, Server>) {
   claim every attempt: Attempt {
     every votes: Map<Text, Vote> {
-      if are_on_disk(servers, attempt, votes) and tally.is_refused(attempt, votes) {
+      if are_on_disk(servers, attempt, votes) and tally.holds_no(attempt, votes) {
         has_no(servers, attempt)
       }
     }
@@ -276,7 +276,7 @@ pub fn Cluster.deliver(edit self, packet: Int) -> List<Job> {
 spec fn may_arrive(cluster: Cluster, from: Node, to: Node, message: Message) -> Bool {
   is_true_message(cluster.servers, from, to, message)
     and is_genuine_message(cluster.requests, to, message)
-    and asks_in_turn(cluster.servers, message)
+    and asks_in_order(cluster.servers, message)
 }
 
 fn Cluster.deliver_to_server(edit self, name: Text, from: Node, message: Message) -> List<Job> {
@@ -286,7 +286,7 @@ fn Cluster.deliver_to_server(edit self, name: Text, from: Node, message: Message
 
   // Votes never change, so what was true before this step still is.
   proof truths_last(old @servers, @servers)
-  proof turns_last(old @servers, @servers)
+  proof order_lasts(old @servers, @servers)
   prove every _, sent in @traffic.packets {
     is_true_message(@servers, sent.from, sent.to, sent.message)
   }
@@ -319,8 +319,8 @@ fn Cluster.deliver_to_counter(edit self, name: Text, from: Node, message: Messag
     may_be_retried(@servers, report.attempt)
   }
 
-  prove every attempt, _ in @counters[name].open { is_in_turn(@servers, attempt) } by {
-    retries_are_in_turn(@servers)
+  prove every attempt, _ in @counters[name].open { is_in_order(@servers, attempt) } by {
+    retries_are_in_order(@servers)
   }
 
   @traffic.post(:counter(name), effects)
@@ -332,7 +332,7 @@ fn Cluster.deliver_to_recovery(edit self, from: Node, message: Message) -> List<
 
   effects = @recovery.receive(from, message)
   prove every attempt, votes in @recovery.tallies { are_on_disk(@servers, attempt, votes) }
-  prove every attempt, _ in @recovery.tallies { is_in_turn(@servers, attempt) }
+  prove every attempt, _ in @recovery.tallies { is_in_order(@servers, attempt) }
   prove every effect in effects { is_genuine_effect(@requests, effect) }
   prove every effect in effects {
     if effect is :send(to, reply) { is_true_message(@servers, :recovery, to, reply) }
@@ -363,9 +363,9 @@ pub fn Cluster.wake(edit self, node: Node, timer: Timer) -> List<Job> {
   }
 
   prove every effect in effects { is_genuine_effect(@requests, effect) }
-  proof turns_last(old @servers, @servers)
+  proof order_lasts(old @servers, @servers)
   prove every effect in effects {
-    if effect is :send(_, message) { asks_in_turn(@servers, message) }
+    if effect is :send(_, message) { asks_in_order(@servers, message) }
   }
 
   @traffic.post(node, effects)
@@ -384,7 +384,7 @@ pub fn Cluster.correct(edit self, name: Text, key: Text, value: Value) -> Verdic
 
   // As in `deliver`, what was true still is.
   proof truths_last(old @servers, @servers)
-  proof turns_last(old @servers, @servers)
+  proof order_lasts(old @servers, @servers)
   prove every _, sent in @traffic.packets {
     is_true_message(@servers, sent.from, sent.to, sent.message)
   }
@@ -409,7 +409,7 @@ pub fn Cluster.restart(edit self, node: Node) -> List<Job> {
 
   // As in `deliver`, what was true still is.
   proof truths_last(old @servers, @servers)
-  proof turns_last(old @servers, @servers)
+  proof order_lasts(old @servers, @servers)
   prove every _, sent in @traffic.packets {
     is_true_message(@servers, sent.from, sent.to, sent.message)
   }

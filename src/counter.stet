@@ -82,7 +82,7 @@ pub fn Counter.receive(edit self, from: Node, message: Message) -> List<Effect> 
             attempt,
             @open[attempt].votes,
             server,
-            tally.is_refused(attempt, open.votes),
+            tally.holds_no(attempt, open.votes),
           )
           and every name, _ in open.votes { @open[attempt].votes.has(name) }
       }
@@ -92,10 +92,10 @@ pub fn Counter.receive(edit self, from: Node, message: Message) -> List<Effect> 
   :server(server) = from else return []
   :vote(attempt, vote) = message else return []
   edit open = @open.get(attempt) else return []
-  was_refused = tally.is_refused(attempt, open.votes)
+  had_no = tally.holds_no(attempt, open.votes)
   open.votes[server] = vote
   outcome = tally.outcome(attempt, open.votes)
-    else return tally.release(attempt, open.votes, server, was_refused)
+    else return tally.release(attempt, open.votes, server, had_no)
 
   Open { parts, votes } = @open.swap_remove(attempt) else panic("the attempt was just found")
   report = Report { attempt, outcome, votes }
@@ -104,7 +104,7 @@ pub fn Counter.receive(edit self, from: Node, message: Message) -> List<Effect> 
     // The old attempt's no is final, so the request needs a new one.
     next = Attempt { ..attempt, number: attempt.number + 1 }
     @open[next] = Open { parts }
-    effects.push(:start(Timer { wait: :turn, attempt: next }))
+    effects.push(:start(Timer { wait: :backoff, attempt: next }))
   }
 
   effects

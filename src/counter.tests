@@ -60,7 +60,7 @@ test "a lock is tried again, up to the limit, and old votes don't count" {
   var counter = Counter.new(2)
   _ = counter.submit(order())
   effects = counter.hear(1, :busy("next"))
-  expect effects.last() == Effect.start(Timer { wait: :turn, attempt: numbered(2) })
+  expect effects.last() == Effect.start(Timer { wait: :backoff, attempt: numbered(2) })
   expect counter.hear(1, :yes(Findings {})).is_empty()
   expect counter.hear(2, :busy("next"))[0] is :report(Report { outcome: :aborted, .. })
   expect counter.open.is_empty()

@@ -70,7 +70,7 @@ fn Model.observe(edit self, now: Int, happening: Happening) {
         @heard_votes.get_or_insert((packet.to, attempt), Map())[name] = vote
       }
     }
-    :lost(packet) | :unheard(packet) => @check_packet(now, packet)
+    :lost(packet) | :undelivered(packet) => @check_packet(now, packet)
     :crashed(:recovery) | :restarted(_) | :turned_away(_, _) => {}
   }
 }

@@ -57,7 +57,7 @@ pub type Wait =
   | disk     // A server's write is finishing.
   | outcome  // A server has voted.
   | votes    // A counter or the recovery node has asked for votes.
-  | turn     // A counter is backing off before its next attempt.
+  | backoff  // A counter is backing off before its next attempt.
 
 pub data Timer { wait: Wait, attempt: Attempt }
 

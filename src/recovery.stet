@@ -38,7 +38,7 @@ pub fn Recovery.receive(edit self, from: Node, message: Message) -> List<Effect>
     if (old @tallies).get(attempt) is some(votes) {
       if tally.outcome(attempt, votes) is some(outcome) {
         result.has(:send(from, :decide(attempt, outcome)))
-      } else if votes.get(server) is some(:yes(_)) and tally.is_refused(attempt, votes) {
+      } else if votes.get(server) is some(:yes(_)) and tally.holds_no(attempt, votes) {
         result.has(:send(from, :decide(attempt, :aborted)))
       } else {
         result.is_empty()
@@ -68,7 +68,7 @@ pub fn Recovery.receive(edit self, from: Node, message: Message) -> List<Effect>
         attempt,
         @tallies[attempt],
         server,
-        tally.is_refused(attempt, before),
+        tally.holds_no(attempt, before),
       )
     }
   }
@@ -117,10 +117,9 @@ fn Recovery.count(edit self, server: Text, attempt: Attempt, vote: Vote) -> List
     return if is_reported { [] } else { tally.release_one(attempt, votes, server) }
   }
 
-  was_refused = tally.is_refused(attempt, votes)
+  had_no = tally.holds_no(attempt, votes)
   votes[server] = vote
-  outcome =
-    tally.outcome(attempt, votes) else return tally.release(attempt, votes, server, was_refused)
+  outcome = tally.outcome(attempt, votes) else return tally.release(attempt, votes, server, had_no)
   tally.announce(Report { attempt, outcome, votes })
 }
 

@@ -17,7 +17,7 @@ spec fn is_same_request(a: Attempt, b: Attempt) -> Bool {
   a.request == b.request and a.servers == b.servers
 }
 
-spec fn is_in_turn(servers: Map<Text, Server>, attempt: Attempt) -> Bool {
+spec fn is_in_order(servers: Map<Text, Server>, attempt: Attempt) -> Bool {
   opaque
   attempt.number >= 1 and every earlier: Attempt {
     if is_same_request(earlier, attempt) and 1 <= earlier.number < attempt.number {
@@ -27,22 +27,22 @@ spec fn is_in_turn(servers: Map<Text, Server>, attempt: Attempt) -> Bool {
 }
 
 // These are the messages that can lead to a new vote.
-spec fn asks_in_turn(servers: Map<Text, Server>, message: Message) -> Bool {
+spec fn asks_in_order(servers: Map<Text, Server>, message: Message) -> Bool {
   match message {
-    :prepare(attempt, _) | :force(attempt) | :stalled(attempt) => is_in_turn(servers, attempt)
+    :prepare(attempt, _) | :force(attempt) | :stalled(attempt) => is_in_order(servers, attempt)
     :vote(_, _) | :decide(_, _) => true
   }
 }
 
-spec fn votes_in_turn(servers: Map<Text, Server>, server: Server) -> Bool {
-  drafts = every attempt, _ in server.drafts { is_in_turn(servers, attempt) }
-  drafts and every attempt, _ in server.disk.votes { is_in_turn(servers, attempt) }
+spec fn votes_in_order(servers: Map<Text, Server>, server: Server) -> Bool {
+  drafts = every attempt, _ in server.drafts { is_in_order(servers, attempt) }
+  drafts and every attempt, _ in server.disk.votes { is_in_order(servers, attempt) }
 }
 
-proof fn turns_last(before: Map<Text, Server>, after: Map<Text, Server>) {
+proof fn order_lasts(before: Map<Text, Server>, after: Map<Text, Server>) {
   require keeps_votes(before, after)
   claim every attempt: Attempt {
-    if is_in_turn(before, attempt) { is_in_turn(after, attempt) }
+    if is_in_order(before, attempt) { is_in_order(after, attempt) }
   }
 
   prove every attempt: Attempt {
@@ -50,12 +50,12 @@ proof fn turns_last(before: Map<Text, Server>, after: Map<Text, Server>) {
   }
 }
 
-proof fn retries_are_in_turn(servers: Map<Text, Server>) {
+proof fn retries_are_in_order(servers: Map<Text, Server>) {
   claim every last: Attempt {
     every next: Attempt {
       is_next = is_same_request(last, next) and next.number == last.number + 1
-      if is_next and is_in_turn(servers, last) and may_be_retried(servers, last) {
-        is_in_turn(servers, next)
+      if is_next and is_in_order(servers, last) and may_be_retried(servers, last) {
+        is_in_order(servers, next)
       }
     }
   }
@@ -74,10 +74,10 @@ spec fn has_committed(cluster: Cluster, attempt: Attempt) -> Bool {
     }
 }
 
-proof fn a_commit_is_in_turn(cluster: Cluster, attempt: Attempt) {
+proof fn a_commit_is_in_order(cluster: Cluster, attempt: Attempt) {
   require has_committed(cluster, attempt)
   claim is_genuine(cluster.requests, attempt) and is_outcome(cluster.servers, attempt, :committed)
-  claim is_in_turn(cluster.servers, attempt)
+  claim is_in_order(cluster.servers, attempt)
 
   prove is_genuine(cluster.requests, attempt) and is_outcome(cluster.servers, attempt, :committed)
   prove vote_on_disk(cluster.servers, attempt.servers[0], attempt) is some(:yes(_))
@@ -88,8 +88,8 @@ pub proof fn no_request_is_carried_out_twice(cluster: Cluster, a: Attempt, b: At
   require has_committed(cluster, a), has_committed(cluster, b), a.request == b.request
   claim a == b
 
-  a_commit_is_in_turn(cluster, a)
-  a_commit_is_in_turn(cluster, b)
+  a_commit_is_in_order(cluster, a)
+  a_commit_is_in_order(cluster, b)
 
   // Neither aborted, so neither can be the earlier one.
   prove not may_be_retried(cluster.servers, a) and not may_be_retried(cluster.servers, b)
@@ -108,9 +108,9 @@ pub proof fn a_failed_comparison_changes_nothing(
   claim not has_committed(cluster, other)
 
   if has_committed(cluster, other) {
-    a_commit_is_in_turn(cluster, other)
+    a_commit_is_in_order(cluster, other)
     prove is_genuine(cluster.requests, failed) and failed.servers.has(name)
-    prove is_in_turn(cluster.servers, failed)
+    prove is_in_order(cluster.servers, failed)
     prove not may_be_retried(cluster.servers, failed) and not may_be_retried(cluster.servers, other)
   }
 }
@@ -131,10 +131,10 @@ pub proof fn a_forced_no_ends_the_request(
   }
 
   prove is_genuine(cluster.requests, forced) and forced.servers.has(name)
-  prove is_in_turn(cluster.servers, forced) and not may_be_retried(cluster.servers, forced)
+  prove is_in_order(cluster.servers, forced) and not may_be_retried(cluster.servers, forced)
 
   if has_committed(cluster, other) {
-    a_commit_is_in_turn(cluster, other)
+    a_commit_is_in_order(cluster, other)
     prove not may_be_retried(cluster.servers, other)
   }
 }

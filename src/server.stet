@@ -361,7 +361,7 @@ pub fn Server.wake(edit self, timer: Timer) -> List<Effect> {
   match timer.wait {
     :disk => @finish_write(timer.attempt)
     :outcome => @ask_for_outcome(timer.attempt)
-    :votes | :turn => []
+    :votes | :backoff => []
   }
 }
 

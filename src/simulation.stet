@@ -20,7 +20,7 @@ pub type Happening =
   | announced(Announcement)
   | delivered(Packet)
   | lost(Packet)
-  | unheard(Packet)  // The receiver is down.
+  | undelivered(Packet)  // The receiver is down.
 
 // What became of a correction when it was due.
 pub data CorrectionRecord { at: Int, correction: Correction, result: CorrectionResult }
@@ -155,7 +155,7 @@ fn World.restart(edit self, node: Node) {
 fn World.arrive(edit self, id: Int, is_last_copy: Bool) {
   packet = copy @cluster.traffic.packets[id]
   if @down.has(packet.to) {
-    @happenings.push(:unheard(packet))
+    @happenings.push(:undelivered(packet))
   } else {
     @happenings.push(:delivered(packet))
     @begin(@cluster.deliver(id))
@@ -181,7 +181,7 @@ fn World.duration(edit self, timer: Timer) -> Int {
     :votes => resend
     :outcome => outcome_patience * resend
     // It's random and it grows, so that two counters don't keep colliding.
-    :turn => @rng.between(1, timer.attempt.number * resend)
+    :backoff => @rng.between(1, timer.attempt.number * resend)
   }
 }
 

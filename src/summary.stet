@@ -9,9 +9,10 @@ import ./timeline { attempt_name, receipt_text, value_text, vote_text }
 
 pub type Fate =
   | decided(Report)
-  | refused(Attempt)  // A vote is missing, but a failed comparison or a forced no has ended it.
+  // A vote is missing, but a failed comparison or a forced no has ended it.
+  | aborted_early(Attempt)
   | undecided(Attempt)
-  | unheard  // No server has a vote on it, and no counter is sending it.
+  | not_done  // No server has a vote on it, and no counter is sending it.
 
 // Returns each request's fate, in the scenario's order. The disks decide it, whether or not anyone
 // has announced it.
@@ -20,7 +21,7 @@ pub fn fates(scenario: Scenario, cluster: Cluster) -> Map<Text, Fate> {
 
   var by_request = Map<Text, Fate>()
   for event in scenario.events {
-    if event.action is :submit(_, request) { by_request[request.name] = :unheard }
+    if event.action is :submit(_, request) { by_request[request.name] = :not_done }
   }
 
   for name, attempt in latest_attempts(cluster) {
@@ -49,10 +50,10 @@ pub fn fates(scenario: Scenario, cluster: Cluster) -> Map<Text, Fate> {
 spec fn is_true_fate(cluster: Cluster, fate: Fate) -> Bool {
   match fate {
     :decided(report) => is_true_report(cluster.servers, report)
-    :refused(attempt) => has_final_no(cluster.servers, attempt)
+    :aborted_early(attempt) => has_final_no(cluster.servers, attempt)
     :undecided(attempt) => not is_outcome(cluster.servers, attempt, :committed)
       and not has_final_no(cluster.servers, attempt)
-    :unheard => true
+    :not_done => true
   }
 }
 
@@ -74,7 +75,7 @@ fn fate_on_disk(cluster: Cluster, attempt: Attempt) -> Fate {
   }
 
   is_ended = attempt.servers.any(name => votes.get(name) is some(:mismatched(_) | :forced))
-  if is_ended { :refused(attempt) } else { :undecided(attempt) }
+  if is_ended { :aborted_early(attempt) } else { :undecided(attempt) }
 }
 
 // Each request's last attempt that a counter, a server or the network holds.
@@ -162,13 +163,13 @@ pub fn summarize(scenario: Scenario, ending: Ending) -> Summary {
 fn request_row(cluster: Cluster, name: Text, fate: Fate) -> List<Text> {
   match fate {
     :decided(report) if report.outcome == :committed => [name, "committed", changes(report)]
-    :decided(Report { attempt, .. }) | :refused(attempt) => [
+    :decided(Report { attempt, .. }) | :aborted_early(attempt) => [
       name,
       "aborted",
       refusals(cluster, attempt),
     ]
     :undecided(attempt) => [name, "undecided", votes_on_disk(cluster, attempt, attempt.servers)]
-    :unheard => [name, "not done", "it reached no server's disk"]
+    :not_done => [name, "not done", "it reached no server's disk"]
   }
 }
 

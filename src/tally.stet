@@ -13,7 +13,7 @@ pub fn outcome(attempt: Attempt, votes: Map<Text, Vote>) -> Outcome? {
 }
 
 // Some involved server has voted no, so the attempt can't commit, whatever the others say.
-pub fn is_refused(attempt: Attempt, votes: Map<Text, Vote>) -> Bool {
+pub fn holds_no(attempt: Attempt, votes: Map<Text, Vote>) -> Bool {
   claim result
     == any server in attempt.servers { votes.get(server) is some(vote) and vote is not :yes(_) }
 
@@ -25,7 +25,7 @@ pub spec fn is_release(effect: Effect, attempt: Attempt, votes: Map<Text, Vote>)
   effect is :send(:server(server), :decide(told, :aborted))
     and told == attempt
     and votes.get(server) is some(:yes(_))
-    and is_refused(attempt, votes)
+    and holds_no(attempt, votes)
 }
 
 // Once there's a no, each server that voted yes is told: all of them on the first no, and after
@@ -35,29 +35,29 @@ pub spec fn tells_the_yeses(
   attempt: Attempt,
   votes: Map<Text, Vote>,
   sender: Text,
-  was_refused: Bool,
+  had_no: Bool,
 ) -> Bool {
-  not is_refused(attempt, votes) or every server in attempt.servers {
-    if votes.get(server) is some(:yes(_)) and (server == sender or not was_refused) {
+  not holds_no(attempt, votes) or every server in attempt.servers {
+    if votes.get(server) is some(:yes(_)) and (server == sender or not had_no) {
       effects.has(:send(:server(server), :decide(attempt, :aborted)))
     }
   }
 }
 
-// Frees a refused attempt's locks while votes are missing, on a vote from `sender`. `was_refused`
+// Frees a refused attempt's locks while votes are missing, on a vote from `sender`. `had_no`
 // says whether there was a no before that.
 pub fn release(
   attempt: Attempt,
   votes: Map<Text, Vote>,
   sender: Text,
-  was_refused: Bool,
+  had_no: Bool,
 ) -> List<Effect> {
   claim every effect in result { is_release(effect, attempt, votes) }
-  claim tells_the_yeses(result, attempt, votes, sender, was_refused)
+  claim tells_the_yeses(result, attempt, votes, sender, had_no)
 
-  if was_refused { return release_one(attempt, votes, sender) }
+  if had_no { return release_one(attempt, votes, sender) }
   var effects = List<Effect>()
-  if not is_refused(attempt, votes) { return effects }
+  if not holds_no(attempt, votes) { return effects }
   for server in attempt.servers {
     if votes.get(server) is some(:yes(_)) {
       effects.push(:send(:server(server), :decide(attempt, :aborted)))
@@ -70,7 +70,7 @@ pub fn release(
 // Frees one server's locks, if the attempt is refused. A server that voted no isn't told, since it
 // locks nothing, and its asking is what brings the report if a counter or recovery crashes.
 pub fn release_one(attempt: Attempt, votes: Map<Text, Vote>, server: Text) -> List<Effect> {
-  if votes.get(server) is not some(:yes(_)) or not is_refused(attempt, votes) { return [] }
+  if votes.get(server) is not some(:yes(_)) or not holds_no(attempt, votes) { return [] }
   [:send(:server(server), :decide(attempt, :aborted))]
 }
 

@@ -9,7 +9,7 @@ const indent = " ".repeat(time_width + 7)
 
 // Returns whole lines. Single messages are left out unless `with_messages` is set.
 pub fn describe(at: Int, happening: Happening, with_messages: Bool) -> Text {
-  if not with_messages and happening is :delivered(_) | :lost(_) | :unheard(_) { return "" }
+  if not with_messages and happening is :delivered(_) | :lost(_) | :undelivered(_) { return "" }
   text = match happening {
     :submitted(counter, request) =>
       "{counter} sends {request.name} to {request.parts.keys().join(", ")}"
@@ -20,7 +20,7 @@ pub fn describe(at: Int, happening: Happening, with_messages: Bool) -> Text {
     :announced(announcement) => announcement_text(announcement)
     :delivered(packet) => packet_text(packet)
     :lost(packet) => "{packet_text(packet)} [lost]"
-    :unheard(packet) => "{packet_text(packet)} [{node_name(packet.to)} is down]"
+    :undelivered(packet) => "{packet_text(packet)} [{node_name(packet.to)} is down]"
   }
 
   "{"{at}".pad_start(time_width)} ms  {text}\n"
