@@ -7,6 +7,7 @@ import ./generate
 import ./line_model
 import ./protocol { Attempt, Findings, KeyedReceipt, Node, Report, Request, Vote }
 import ./scenario { Correction, Event, Scenario }
+import ./scenario_makers { Mix, rush, scramble, scramble_servers }
 import ./server_model { ServerModel }
 import ./simulation { CorrectionRecord, Ending, Happening }
 import ./summary
@@ -373,76 +374,6 @@ fn audit_stop(text: Str, seed: u64, whole: Model, stop_at: Int) -> Model {
   stopped
 }
 
-const nodes: List<Text> = ["a", "b", "c", "north", "south", "recovery"]
-
-// Whether a scramble's requests have only fixed words, or amounts and queues too. The last has
-// corrections as well.
-type Mix = fixed | with_changes | with_corrections
-
-// Several counters fight over six cells at once, while any node may crash and any link may stall.
-fn scramble(seed: u64, mix: Mix = :fixed) -> Text {
-  var rng = random.new(seed), text = "server a b c\ncounter north south\nset a/x 1\n"
-  text.add("latency 0 to {rng.below(12)}\nloss {rng.below(40)}\nduplicate {rng.below(40)}\n")
-  if mix != :fixed { text.add("set b/x 3\nset a/y 1,2\nset b/y 2,1,2\n") }
-  span = 1 + rng.below(2000)
-  var corrections = ""
-  for number in 0..rng.between(1, 12) {
-    counter = nodes[rng.between(3, 4)]
-    at = rng.below(span)
-    if rng.chance(0.2) {
-      text.add("delay {counter} to {nodes[rng.below(3)]} by 600 from {at} until {at + 300}\n")
-    }
-
-    text.add("request r{number} from {counter} at {at}\n")
-    items = ["compare", "read", "write", "write"]
-    for cell in rng.sample(["a/x", "a/y", "b/x", "b/y", "c/x", "c/y"], rng.between(1, 3)) {
-      // These come while the request may be under way.
-      while mix == :with_corrections and rng.chance(0.5) {
-        value = ["-", "1", "2", "3", "2,1"][rng.below(5)]
-        corrections.add("set {cell} {value} at {at + rng.below(80)}\n")
-      }
-
-      if mix != :fixed and rng.chance(0.85) {
-        text.add(change_lines(edit rng, cell))
-        continue
-      }
-
-      for verb in Set.of(rng.sample(items, 2)) {
-        value = if verb == "read" { "" } else { ["-", "-", "1", "2"][rng.below(4)] }
-        text.add("{verb} {cell} {value}\n")
-      }
-    }
-  }
-
-  for _ in 0..rng.below(12) {
-    node = nodes[rng.below(6)]
-    at = rng.below(span + 100)
-    if rng.chance(0.5) {
-      text.add("crash {node} at {at}\nrestart {node} at {at + rng.below(200)}\n")
-    } else {
-      text.add("delay {node} to {nodes[rng.below(6)]} by 900 from {at} until {at + 400}\n")
-    }
-  }
-
-  if rng.chance(0.3) { text.add("crash north at {span + 300}\n") }
-  text + corrections
-}
-
-// An x is mostly used as a count, and a y as a queue.
-fn change_lines(edit rng: random.Rng, cell: Str) -> Text {
-  number = rng.below(3)
-  choices: List<Text> = if cell.ends_with("x") == rng.chance(0.9) {
-    ["add {cell} {number}", "subtract {cell} {number}", "compare {cell} at least {number}"]
-  } else {
-    ["append {cell} {number}", "append {cell} 1,{number}", "take {cell}", "take {cell} {number}"]
-  }
-
-  var text = "{choices[rng.below(choices.size)]}\n"
-  if not text.starts_with("compare") and rng.chance(0.1) { text.add("compare {cell} at most 2\n") }
-  if rng.chance(0.3) { text.add("read {cell}\n") }
-  text
-}
-
 test "a scramble acts as if its commits ran one at a time" (seed: u64) {
   _ = audit(scramble(seed, each(Mix.all)), seed)
 }
@@ -590,7 +521,8 @@ fn audit_refusals(dead: Str, seed: u64, mix: Mix = :fixed) -> Int {
 }
 
 test "a refused attempt keeps nothing locked, whichever other server stays down" (seed: u64) {
-  _ = audit_refusals(nodes[Int(seed % 3)], seed, each(Mix.all))
+  dead = scramble_servers[Int(seed % u64(scramble_servers.size))]
+  _ = audit_refusals(dead, seed, each(Mix.all))
 }
 
 test "the deaths reach attempts that are freed and never reported" {
@@ -647,26 +579,10 @@ test "one request may stop at every moment, whatever befalls it" {
   }
 }
 
-// Four counters send their requests within moments of each other, while any node may crash.
-// Returns the run, which has settled.
-fn rush(seed: u64, stock: Str, requests: [Text]) -> Model {
-  var rng = random.new(seed), text = "server a b\ncounter c0 c1 c2 c3\n{stock}\n"
-  text.add("latency 0 to 8\nloss {rng.below(20)}\nduplicate {rng.below(100)}\n")
-  for number, request in requests {
-    text.add("request r{number} from c{number % 4} at {rng.below(40)}\n{request}\n")
-  }
-
-  for node in rng.sample(["a", "b", "c0", "c1", "recovery"], rng.below(4)) {
-    text.add("restart {node} at {rng.below(200)}\n")
-  }
-
-  audit(text, seed)
-}
-
 test "however many counters cut from one board at once, it isn't overdrawn" (seed: u64) {
   lengths = List.filled_by(10, number => 100 * (number + 1))
   cuts = lengths.map(length => Text("subtract a/oak {length}mm\nadd b/cut {length}mm"))
-  model = rush(seed, "set a/oak 2400mm\nset b/cut 0mm", cuts)
+  model = audit(rush(seed, "set a/oak 2400mm\nset b/cut 0mm", cuts), seed)
   var cut = 0
   for number, length in lengths {
     if model.committed.has("r{number}") { cut += length }
@@ -683,7 +599,7 @@ test "no queue entry is lost, reordered or given twice" (seed: u64) {
       + "\nadd b/count 1"
   })
 
-  model = rush(seed, "set a/saw first,second", requests)
+  model = audit(rush(seed, "set a/saw first,second", requests), seed)
   var joined: List<Text> = ["first", "second"], given = List<Text>()
   for attempt, report in model.reports {
     if report.outcome == :aborted { continue }
