@@ -5,7 +5,8 @@ import random
 import ./cluster { Cluster, Packet }
 import ./generate
 import ./line_model
-import ./protocol { Attempt, Findings, KeyedReceipt, Node, Report, Request, Vote }
+import ./lines { Receipt }
+import ./protocol { Attempt, Check, Findings, KeyedReceipt, Node, Report, Request, Vote }
 import ./scenario { Correction, Event, Scenario }
 import ./scenario_makers { Mix, rush, scramble, scramble_servers }
 import ./server_model { ServerModel }
@@ -29,7 +30,7 @@ type Model {
   told_votes: Map<(Text, Attempt), Vote> = Map(),
   heard_votes: Map<(Node, Attempt), Map<Text, Vote>> = Map(),  // By a counter or recovery, ever.
   refusals: Map<Attempt, List<Text>> = Map(),  // Who has a no on disk at the end.
-  fates: Map<Text, Text> = Map(),  // What's printed for each request at the end.
+  fates: Map<Text, Fate> = Map(),  // What's printed for each request at the end.
   is_settled: Bool = false,
   was_stopped: Bool = false,
   busy_times: List<Int> = [],  // When something happened.
@@ -209,8 +210,13 @@ fn Model.compare_with_disks(self, now: Int, cluster: Cluster) {
   }
 }
 
-// The words after a request's name in the summary.
-fn Model.fate(self, request: Text, cluster: Cluster) -> Text {
+type FateKind = committed | aborted | undecided | not_done
+data DiskVote { server: Text, vote: Vote? }
+
+// The votes are on the request's last attempt, in its order of servers. An abort has no yeses here.
+data Fate { kind: FateKind, votes: List<DiskVote> = [] }
+
+fn Model.fate(self, request: Text, cluster: Cluster) -> Fate {
   var traces = List<Attempt>()
   for _, task in @tasks { traces.push(task.attempt) }
   for _, server in @servers { traces.extend(server.ballots.keys()) }
@@ -219,26 +225,36 @@ fn Model.fate(self, request: Text, cluster: Cluster) -> Text {
   }
 
   attempts = traces.filter(attempt => attempt.request == request)
-  latest = attempts.max_by(it => it.number) else return "not done it reached no server's disk"
-  var votes = List<Text>(), refusals = List<Text>(), changes = List<Text>(), cast = List<Vote>()
-  for name in latest.servers {
-    vote = cluster.servers[name].disk.votes.get(latest)
-    words = "{name}: {vote.map(it => vote_text(it)) else "no vote yet"}"
-    votes.push(words)
-    if vote is not some(:yes(_)) { refusals.push(words) }
-    if vote is some(given) { cast.push(given) }
+  latest = attempts.max_by(it => it.number) else return Fate { kind: :not_done }
+  votes = latest.servers.map(server => {
+    DiskVote { server, vote: cluster.servers[server].disk.votes.get(latest) }
+  })
+
+  cast = votes.filter_map(it => it.vote)
+  is_ended = cast.any(vote => vote is :mismatched(_) | :forced)
+  is_open = cast.size < votes.size or (@tasks.has(request) and not @is_final(latest, cast))
+  if is_open and not is_ended { return Fate { kind: :undecided, votes } }
+  refusals = votes.filter(it => it.vote is not some(:yes(_)))
+  if refusals.is_empty() { return Fate { kind: :committed, votes } }
+  Fate { kind: :aborted, votes: refusals }
+}
+
+// The words after a request's name in the summary.
+fn Fate.words(self) -> Text {
+  var votes = List<Text>(), changes = List<Text>()
+  for DiskVote { server, vote } in @votes {
+    votes.push("{server}: {vote.map(it => vote_text(it)) else "no vote yet"}")
     if vote is some(:yes(findings)) and findings.receipts.size > 0 {
-      changes.push("{name}: {findings.receipts.map(receipt_text).join(", ")}")
+      changes.push("{server}: {findings.receipts.map(receipt_text).join(", ")}")
     }
   }
 
-  if cast.any(vote => vote is :mismatched(_) | :forced) { return "aborted {refusals.join("; ")}" }
-  if cast.size < latest.servers.size or (@tasks.has(request) and not @is_final(latest, cast)) {
-    return "undecided {votes.join("; ")}"
+  match @kind {
+    :committed => if changes.is_empty() { "committed" } else { "committed {changes.join("; ")}" }
+    :aborted => "aborted {votes.join("; ")}"
+    :undecided => "undecided {votes.join("; ")}"
+    :not_done => "not done it reached no server's disk"
   }
-
-  if not refusals.is_empty() { return "aborted {refusals.join("; ")}" }
-  if changes.is_empty() { "committed" } else { "committed {changes.join("; ")}" }
 }
 
 // A row for each refused correction, unless a later one of that cell was made.
@@ -276,11 +292,11 @@ fn Model.compare_with_summary(edit self, plan: Scenario, ending: Ending) {
 
   var expected = List<Text>()
   if ending.stopped_at is some(limit) { expected.push("Stopped at {limit} ms.") }
-  expected.extend(titled("Requests", @fates.map((name, fate) => "{name} {fate}")))
+  expected.extend(titled("Requests", @fates.map((name, fate) => "{name} {fate.words()}")))
   expected.extend(titled("Servers still waiting for an outcome", waiting))
   expected.extend(titled("Corrections not made", @corrections_not_made()))
   expected.extend(titled("Cells", cells))
-  @is_settled = waiting.is_empty() and not @fates.any((_, fate) => fate.starts_with("undecided"))
+  @is_settled = waiting.is_empty() and not @fates.any((_, fate) => fate.kind == :undecided)
 
   printed = summary.summarize(plan, ending)
   lines = printed.text.lines().map(line => line.words().list().join(" "))
@@ -328,8 +344,8 @@ fn audit_any(text: Str, seed: u64) -> Model {
 
   model.was_stopped = ending.stopped_at is not none
   for name, fate in model.fates {
-    expect fate.starts_with("committed") == model.has_every_yes(name, ending.cluster)
-    expect fate.starts_with("committed") or not model.committed.has(name)
+    expect (fate.kind == :committed) == model.has_every_yes(name, ending.cluster)
+    expect fate.kind == :committed or not model.committed.has(name)
   }
 
   model
@@ -348,13 +364,12 @@ fn audit(text: Str, seed: u64) -> Model {
 }
 
 // The fates are the same, except that a vote which an abort was missing may have come in since.
-fn is_borne_out(early: Str, late: Str) -> Bool {
-  if not early.contains("no vote yet") { return early == late }
-  before = (early.strip_prefix("aborted ") else return false).split_text("; ").list()
-  after = (late.strip_prefix("aborted ") else return false).split_text("; ").list()
-  was_missing = before.filter_map(entry => entry.strip_suffix(": no vote yet"))
-  before.filter(entry => not was_missing.has(entry.cut(':').0))
-    == after.filter(entry => not was_missing.has(entry.cut(':').0))
+fn is_borne_out(early: Fate, late: Fate) -> Bool {
+  was_missing = early.votes.filter(it => it.vote is none).map(it => it.server)
+  if was_missing.is_empty() { return early == late }
+  before = early.votes.filter(it => not was_missing.has(it.server))
+  after = late.votes.filter(it => not was_missing.has(it.server))
+  early.kind == :aborted and late.kind == :aborted and before == after
 }
 
 // Stops a run early. A fate that it prints as final has to be the one that the whole run gives.
@@ -362,7 +377,7 @@ fn audit_stop(text: Str, seed: u64, whole: Model, stop_at: Int) -> Model {
   stopped = audit_any("{text}\nstop at {stop_at}", seed)
   for name, _ in stopped.requests {
     fate = stopped.fates[name]
-    expect fate.starts_with("undecided") or is_borne_out(fate, whole.fates[name])
+    expect fate.kind == :undecided or is_borne_out(fate, whole.fates[name])
   }
 
   has_had_everything = stopped.requests.size == whole.requests.size
@@ -403,19 +418,26 @@ test "the scrambles reach commits and every kind of no" {
 }
 
 test "the scrambles with changes reach each one's commit and its failure" {
-  var fates = ""
+  var receipts = List<Receipt>(), failures = List<Check>()
   for seed in 0..100 {
     model = audit(scramble(u64(seed), :with_changes), u64(seed))
-    fates.add(model.fates.values().join("\n"))
+    for shown in model.fates.values().flat_map(fate => fate.votes) {
+      match shown.vote {
+        some(:yes(findings)) => receipts.extend(findings.receipts.map(it => it.receipt))
+        some(:mismatched(failed)) => failures.extend(failed.map(it => it.check))
+        else => {}
+      }
+    }
   }
 
-  for words in [
-    "becomes", "gains", "gives", "can't subtract", "can't take", "at least", "at most",
-  ] {
-    expect fates.count(words) >= 10
-  }
-
-  expect fates.contains("can't add")
+  expect receipts.count(it => it is :becomes(_)) >= 10
+  expect receipts.count(it => it is :gains(_, _)) >= 10
+  expect receipts.count(it => it is :gives(_)) >= 10
+  expect failures.count(it => it is :change(:subtract(_))) >= 10
+  expect failures.count(it => it is :change(:remove(_))) >= 10
+  expect failures.count(it => it is :compare(:at_least(_))) >= 10
+  expect failures.count(it => it is :compare(:at_most(_))) >= 10
+  expect failures.any(it => it is :change(:add(_)))
 }
 
 test "the scrambles with corrections reach each thing that can become of one" {
@@ -493,7 +515,7 @@ fn audit_death(node: Str, seed: u64, mix: Mix = :fixed) -> Model {
 test "a server that stays down holds up only the requests that involve it" (seed: u64) {
   model = audit_death("b", seed, each(Mix.all))
   for name, fate in model.fates {
-    if fate.starts_with("undecided") { expect model.requests[name].parts.has("b") }
+    if fate.kind == :undecided { expect model.requests[name].parts.has("b") }
   }
 
   for _, server in model.servers {
@@ -536,17 +558,17 @@ test "without the recovery node, a live counter still decides its requests" (see
 }
 
 test "the deaths reach every fate, and a server that's only waiting" {
-  var seen = Set<Text>()
+  var seen = Set<FateKind>(), has_seen_waiting = false
   for seed in 0..20 {
     for node in ["b", "recovery"] {
       model = audit_death(node, u64(seed))
-      words = model.fates.values().map(fate => Text(fate.cut(' ').0))
-      seen.extend(words)
-      if not model.is_settled and not words.has("undecided") { seen.add("waiting") }
+      kinds = model.fates.values().map(fate => fate.kind)
+      seen.extend(kinds)
+      if not model.is_settled and not kinds.has(:undecided) { has_seen_waiting = true }
     }
   }
 
-  expect seen == Set.of<Text>(["committed", "aborted", "undecided", "not", "waiting"])
+  expect seen == Set.of(FateKind.all) and has_seen_waiting
 }
 
 test "one request may stop at every moment, whatever befalls it" {
@@ -655,5 +677,5 @@ test "one sold board doesn't hold up the other orders for the queue" {
 
   model = audit(text, 1)
   expect model.committed.size == 29
-  expect model.fates["r30"] == "committed queue: saw gains r30 at place 29"
+  expect model.fates["r30"].words() == "committed queue: saw gains r30 at place 29"
 }
