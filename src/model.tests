@@ -29,11 +29,7 @@ type Model {
   committed: Set<Text> = Set(),
   told_votes: Map<(Text, Attempt), Vote> = Map(),
   heard_votes: Map<(Node, Attempt), Map<Text, Vote>> = Map(),  // By a counter or recovery, ever.
-  refusals: Map<Attempt, List<Text>> = Map(),  // Who has a no on disk at the end.
-  fates: Map<Text, Fate> = Map(),  // What's printed for each request at the end.
-  is_settled: Bool = false,
-  was_stopped: Bool = false,
-  busy_times: List<Int> = [],  // When something happened.
+  busy_times: List<Int> = [],                                  // When something happened.
 }
 
 fn Model.new(plan: Scenario) -> Model {
@@ -190,7 +186,7 @@ fn Model.compare_with_disks(self, now: Int, cluster: Cluster) {
           expect report.outcome == outcome
         } else {
           expect outcome == :aborted and vote is :yes(_)
-          expect refusers(cluster, attempt).size > 0
+          expect refusers_of(cluster, attempt).size > 0
         }
       }
 
@@ -274,13 +270,19 @@ fn Model.corrections_not_made(self) -> List<Text> {
   rows
 }
 
-// Checks every word of the summary, and what decides the exit code.
-fn Model.compare_with_summary(edit self, plan: Scenario, ending: Ending) {
+// Each request's fate, in the scenario's order.
+fn Model.fates(self, plan: Scenario, cluster: Cluster) -> Map<Text, Fate> {
+  var by_request = Map<Text, Fate>()
   for event in plan.events {
     :submit(_, request) = event.action else continue
-    @fates[request.name] = @fate(request.name, ending.cluster)
+    by_request[request.name] = @fate(request.name, cluster)
   }
 
+  by_request
+}
+
+// Every word of the summary, without its padding or its blank lines.
+fn Model.summary_lines(self, by_request: Map<Text, Fate>, ending: Ending) -> List<Text> {
   var waiting = List<Text>(), cells = List<Text>()
   for name, server in @servers {
     for attempt, _ in ending.cluster.servers[name].disk.undecided {
@@ -292,16 +294,11 @@ fn Model.compare_with_summary(edit self, plan: Scenario, ending: Ending) {
 
   var expected = List<Text>()
   if ending.stopped_at is some(limit) { expected.push("Stopped at {limit} ms.") }
-  expected.extend(titled("Requests", @fates.map((name, fate) => "{name} {fate.words()}")))
+  expected.extend(titled("Requests", by_request.map((name, fate) => "{name} {fate.words()}")))
   expected.extend(titled("Servers still waiting for an outcome", waiting))
   expected.extend(titled("Corrections not made", @corrections_not_made()))
   expected.extend(titled("Cells", cells))
-  @is_settled = waiting.is_empty() and not @fates.any((_, fate) => fate.kind == :undecided)
-
-  printed = summary.summarize(plan, ending)
-  lines = printed.text.lines().map(line => line.words().list().join(" "))
-  expect lines.filter(line => not line.is_empty()) == expected
-  expect printed.is_settled == @is_settled
+  expected
 }
 
 // The spec's rule for a commit, which doesn't depend on anyone having said so.
@@ -317,7 +314,7 @@ fn Model.has_every_yes(self, request: Text, cluster: Cluster) -> Bool {
 }
 
 // The involved servers that have a no on disk.
-fn refusers(cluster: Cluster, attempt: Attempt) -> List<Text> {
+fn refusers_of(cluster: Cluster, attempt: Attempt) -> List<Text> {
   attempt.servers.filter(name => {
     cluster.servers[name].disk.votes.get(attempt) is some(vote) and vote is not :yes(_)
   })
@@ -327,40 +324,53 @@ fn titled(title: Text, rows: List<Text>) -> List<Text> {
   if rows.is_empty() { rows } else { [title] + rows }
 }
 
+// A run that has ended, and has passed its checks.
+data Run {
+  model: Model,
+  fates: Map<Text, Fate>,
+  refusers: Map<Attempt, List<Text>>,  // Who has a no on disk, for each attempt with a vote there.
+  is_settled: Bool,
+  was_stopped: Bool,
+}
+
 // Plays any scenario, and checks the rules that hold however it ends.
-fn audit_any(text: Str, seed: u64) -> Model {
+fn audit_run(text: Str, seed: u64) -> Run {
   plan = scenario.parse(text)
   var model = Model.new(plan)
   ending = simulation.run(plan, seed, (now, happening) => model.observe(now, happening))
+  cluster = ending.cluster
   end = ending.stopped_at else Int.max_value()
-  model.compare_with_disks(end, ending.cluster)
+  model.compare_with_disks(end, cluster)
   model.compare_with_corrections(plan, end)
-  model.compare_with_summary(plan, ending)
-  for _, server in ending.cluster.servers {
-    for attempt, _ in server.disk.votes {
-      model.refusals[attempt] = refusers(ending.cluster, attempt)
-    }
-  }
 
-  model.was_stopped = ending.stopped_at is not none
-  for name, fate in model.fates {
-    expect (fate.kind == :committed) == model.has_every_yes(name, ending.cluster)
+  fates = model.fates(plan, cluster)
+  for name, fate in fates {
+    expect (fate.kind == :committed) == model.has_every_yes(name, cluster)
     expect fate.kind == :committed or not model.committed.has(name)
   }
 
-  model
+  is_settled = cluster.servers.all((_, server) => server.disk.undecided.is_empty())
+    and fates.all((_, fate) => fate.kind != :undecided)
+  printed = summary.summarize(plan, ending)
+  rows = printed.text.lines().map(line => line.words().list().join(" "))
+  expect rows.filter(row => not row.is_empty()) == model.summary_lines(fates, ending)
+  expect printed.is_settled == is_settled
+
+  attempts = cluster.servers.values().flat_map(server => server.disk.votes.keys())
+  refusers = Map.of(attempts, attempt => (attempt, refusers_of(cluster, attempt)))
+  Run { model, fates, refusers, is_settled, was_stopped: ending.stopped_at is not none }
 }
 
 // Plays a scenario whose faults all pass, so that it has to settle too, and report every attempt
 // that got a vote.
-fn audit(text: Str, seed: u64) -> Model {
-  model = audit_any(text, seed)
-  expect model.is_settled and not model.was_stopped
-  for _, server in model.servers {
-    for attempt, _ in server.ballots { expect model.reports.has(attempt) }
+fn audit_settled_run(text: Str, seed: u64) -> Run {
+  run = audit_run(text, seed)
+  expect run.is_settled and not run.was_stopped
+  for _, server in run.model.servers {
+    for attempt, _ in server.ballots { expect run.model.reports.has(attempt) }
   }
 
-  model
+  run
 }
 
 // The fates are the same, except that a vote which an abort was missing may have come in since.
@@ -373,38 +383,40 @@ fn is_borne_out(early: Fate, late: Fate) -> Bool {
 }
 
 // Stops a run early. A fate that it prints as final has to be the one that the whole run gives.
-fn audit_stop(text: Str, seed: u64, whole: Model, stop_at: Int) -> Model {
-  stopped = audit_any("{text}\nstop at {stop_at}", seed)
-  for name, _ in stopped.requests {
+fn audit_stopped_run(text: Str, seed: u64, whole: Run, stop_at: Int) -> Run {
+  stopped = audit_run("{text}\nstop at {stop_at}", seed)
+  for name, _ in stopped.model.requests {
     fate = stopped.fates[name]
     expect fate.kind == :undecided or is_borne_out(fate, whole.fates[name])
   }
 
-  has_had_everything = stopped.requests.size == whole.requests.size
-    and stopped.corrections.size == whole.corrections.size
+  has_had_everything = stopped.model.requests.size == whole.model.requests.size
+    and stopped.model.corrections.size == whole.model.corrections.size
   if stopped.is_settled and has_had_everything {
-    for name, server in stopped.servers { expect server.cells == whole.servers[name].cells }
+    for name, server in stopped.model.servers {
+      expect server.cells == whole.model.servers[name].cells
+    }
   }
 
   stopped
 }
 
 test "a scramble acts as if its commits ran one at a time" (seed: u64) {
-  _ = audit(scramble(seed, each(Mix.all)), seed)
+  _ = audit_settled_run(scramble(seed, each(Mix.all)), seed)
 }
 
-test "so does a generated day" (seed: u64) {
+test "a generated day acts as if its commits ran one at a time" (seed: u64) {
   var text = ""
   generate.day(seed, 12, piece => text.add(piece))
-  _ = audit(text, seed)
+  _ = audit_settled_run(text, seed)
 }
 
 test "the scrambles reach commits and every kind of no" {
   var commits = 0, mismatched = 0, busy = 0, forced = 0
   for seed in 0..60 {
-    model = audit(scramble(u64(seed)), u64(seed))
-    commits += model.committed.size
-    for _, vote in model.told_votes {
+    run = audit_settled_run(scramble(u64(seed)), u64(seed))
+    commits += run.model.committed.size
+    for _, vote in run.model.told_votes {
       match vote {
         :yes(_) => {}
         :mismatched(_) => mismatched += 1
@@ -420,8 +432,8 @@ test "the scrambles reach commits and every kind of no" {
 test "the scrambles with changes reach each one's commit and its failure" {
   var receipts = List<Receipt>(), failures = List<Check>()
   for seed in 0..100 {
-    model = audit(scramble(u64(seed), :with_changes), u64(seed))
-    for shown in model.fates.values().flat_map(fate => fate.votes) {
+    run = audit_settled_run(scramble(u64(seed), :with_changes), u64(seed))
+    for shown in run.fates.values().flat_map(fate => fate.votes) {
       match shown.vote {
         some(:yes(findings)) => receipts.extend(findings.receipts.map(it => it.receipt))
         some(:mismatched(failed)) => failures.extend(failed.map(it => it.check))
@@ -443,9 +455,9 @@ test "the scrambles with changes reach each one's commit and its failure" {
 test "the scrambles with corrections reach each thing that can become of one" {
   var made = 0, locked = 0, missed = 0, listed = 0
   for seed in 0..100 {
-    model = audit(scramble(u64(seed), :with_corrections), u64(seed))
-    listed += model.corrections_not_made().size
-    for record in model.corrections {
+    run = audit_settled_run(scramble(u64(seed), :with_corrections), u64(seed))
+    listed += run.model.corrections_not_made().size
+    for record in run.model.corrections {
       match record.result {
         :made(_) => made += 1
         :cell_locked => locked += 1
@@ -467,7 +479,7 @@ test "of three counters that race for one board, exactly one gets it" (seed: u64
     text.add("write boards/oak {name}\nwrite queue/last {name}\n")
   }
 
-  expect audit(text, seed).committed.size == 1
+  expect audit_settled_run(text, seed).model.committed.size == 1
 }
 
 test "a counter and a server may each crash at any moment of a commit" {
@@ -485,7 +497,7 @@ test "a counter and a server may each crash at any moment of a commit" {
 
       // The queue's request comes at 5 ms, and its vote is on disk at 7 ms.
       loses_vote = server_at == 6 or server_at == 7
-      expect audit(text, 1).committed.has("a") == not loses_vote
+      expect audit_settled_run(text, 1).model.committed.has("a") == not loses_vote
     }
   }
 }
@@ -494,48 +506,49 @@ type FewAttempts = Int where 1 <= it <= 3
 
 test "a scramble with few attempts may stop at any moment" (seed: u64, attempts: FewAttempts) {
   text = scramble(seed, each(Mix.all)) + "attempts {attempts}"
-  whole = audit(text, seed)
+  whole = audit_settled_run(text, seed)
   var rng = random.new(seed)
-  for at in rng.sample(whole.busy_times, min(3, whole.busy_times.size)) {
-    _ = audit_stop(text, seed, whole, at + rng.below(3))
+  for at in rng.sample(whole.model.busy_times, min(3, whole.model.busy_times.size)) {
+    _ = audit_stopped_run(text, seed, whole, at + rng.below(3))
   }
 }
 
 // The node dies for good at one of the scramble's busy moments.
-fn audit_death(node: Str, seed: u64, mix: Mix = :fixed) -> Model {
+fn audit_run_with_death(node: Str, seed: u64, mix: Mix = :fixed) -> Run {
   var rng = random.new(seed), text = "attempts {rng.between(1, 3)}\n"
   for line in scramble(seed, mix).lines() {
     if not line.starts_with("restart {node} ") { text.add("{line}\n") }
   }
 
-  at = rng.choice(audit(scramble(seed, mix), seed).busy_times) else panic("a request is always due")
-  audit_any("{text}crash {node} at {at}\nstop at 10000", seed)
+  at = rng.choice(audit_settled_run(scramble(seed, mix), seed).model.busy_times)
+    else panic("a request is always due")
+  audit_run("{text}crash {node} at {at}\nstop at 10000", seed)
 }
 
 test "a server that stays down holds up only the requests that involve it" (seed: u64) {
-  model = audit_death("b", seed, each(Mix.all))
-  for name, fate in model.fates {
-    if fate.kind == :undecided { expect model.requests[name].parts.has("b") }
+  run = audit_run_with_death("b", seed, each(Mix.all))
+  for name, fate in run.fates {
+    if fate.kind == :undecided { expect run.model.requests[name].parts.has("b") }
   }
 
-  for _, server in model.servers {
+  for _, server in run.model.servers {
     for attempt, ballot in server.ballots {
       expect ballot.outcome is not none or attempt.servers.has("b")
     }
   }
 }
 
-// Counts the yeses that had to be freed without the dead server's vote.
-fn audit_refusals(dead: Str, seed: u64, mix: Mix = :fixed) -> Int {
-  model = audit_death(dead, seed, mix)
+// Checks that a no from a live server has freed each yes on the other live ones. Returns how many
+// of those had to be freed without the dead server's vote.
+fn expect_yeses_freed(run: Run, dead: Str) -> Int {
   var freed = 0
-  for attempt, refusing in model.refusals {
+  for attempt, refusing in run.refusers {
     if refusing.all(name => name == dead) { continue }
     for name in attempt.servers {
-      ballot = model.servers[name].ballots.get(attempt) else continue
+      ballot = run.model.servers[name].ballots.get(attempt) else continue
       if name == dead or refusing.has(name) { continue }
       expect ballot.outcome == :aborted
-      if not model.reports.has(attempt) { freed += 1 }
+      if not run.model.reports.has(attempt) { freed += 1 }
     }
   }
 
@@ -544,27 +557,30 @@ fn audit_refusals(dead: Str, seed: u64, mix: Mix = :fixed) -> Int {
 
 test "a refused attempt keeps nothing locked, whichever other server stays down" (seed: u64) {
   dead = scramble_servers[Int(seed % u64(scramble_servers.size))]
-  _ = audit_refusals(dead, seed, each(Mix.all))
+  _ = expect_yeses_freed(audit_run_with_death(dead, seed, each(Mix.all)), dead)
 }
 
 test "the deaths reach attempts that are freed and never reported" {
   var freed = 0
-  for seed in 0..40 { freed += audit_refusals("b", u64(seed)) }
+  for seed in 0..40 {
+    freed += expect_yeses_freed(audit_run_with_death("b", u64(seed)), "b")
+  }
+
   expect freed >= 5
 }
 
 test "without the recovery node, a live counter still decides its requests" (seed: u64) {
-  expect audit_death("recovery", seed, each(Mix.all)).tasks.is_empty()
+  expect audit_run_with_death("recovery", seed, each(Mix.all)).model.tasks.is_empty()
 }
 
 test "the deaths reach every fate, and a server that's only waiting" {
   var seen = Set<FateKind>(), has_seen_waiting = false
   for seed in 0..20 {
     for node in ["b", "recovery"] {
-      model = audit_death(node, u64(seed))
-      kinds = model.fates.values().map(fate => fate.kind)
+      run = audit_run_with_death(node, u64(seed))
+      kinds = run.fates.values().map(fate => fate.kind)
       seen.extend(kinds)
-      if not model.is_settled and not kinds.has(:undecided) { has_seen_waiting = true }
+      if not run.is_settled and not kinds.has(:undecided) { has_seen_waiting = true }
     }
   }
 
@@ -595,24 +611,24 @@ test "one request may stop at every moment, whatever befalls it" {
     attempts {attempts}
     {fault}
     """
-  whole = audit_any("{text}\nstop at 400", 1)
-  for at in Set.of(whole.busy_times) {
-    for later in 0..=2 { _ = audit_stop(text, 1, whole, min(at + later, 400)) }
+  whole = audit_run("{text}\nstop at 400", 1)
+  for at in Set.of(whole.model.busy_times) {
+    for later in 0..=2 { _ = audit_stopped_run(text, 1, whole, min(at + later, 400)) }
   }
 }
 
 test "however many counters cut from one board at once, it isn't overdrawn" (seed: u64) {
   lengths = List.filled_by(10, number => 100 * (number + 1))
   cuts = lengths.map(length => Text("subtract a/oak {length}mm\nadd b/cut {length}mm"))
-  model = audit(rush(seed, "set a/oak 2400mm\nset b/cut 0mm", cuts), seed)
+  run = audit_settled_run(rush(seed, "set a/oak 2400mm\nset b/cut 0mm", cuts), seed)
   var cut = 0
   for number, length in lengths {
-    if model.committed.has("r{number}") { cut += length }
+    if run.model.committed.has("r{number}") { cut += length }
   }
 
   expect cut <= 2400
-  expect model.servers["a"].cells["oak"] == "{2400 - cut}mm"
-  expect model.servers["b"].cells["cut"] == "{cut}mm"
+  expect run.model.servers["a"].cells["oak"] == "{2400 - cut}mm"
+  expect run.model.servers["b"].cells["cut"] == "{cut}mm"
 }
 
 test "no queue entry is lost, reordered or given twice" (seed: u64) {
@@ -621,9 +637,9 @@ test "no queue entry is lost, reordered or given twice" (seed: u64) {
       + "\nadd b/count 1"
   })
 
-  model = audit(rush(seed, "set a/saw first,second", requests), seed)
+  run = audit_settled_run(rush(seed, "set a/saw first,second", requests), seed)
   var joined: List<Text> = ["first", "second"], given = List<Text>()
-  for attempt, report in model.reports {
+  for attempt, report in run.model.reports {
     if report.outcome == :aborted { continue }
     :yes(findings) = report.votes["a"] else panic("a commit has only yes votes")
     number = attempt.request[1..]
@@ -636,9 +652,9 @@ test "no queue entry is lost, reordered or given twice" (seed: u64) {
     }
   }
 
-  if model.servers["a"].cells.get("saw") is some(left) { given.push(left) }
+  if run.model.servers["a"].cells.get("saw") is some(left) { given.push(left) }
   expect given.join(",") == joined.join(",")
-  expect (model.servers["b"].cells.get("count") else "0") == "{model.committed.size}"
+  expect (run.model.servers["b"].cells.get("count") else "0") == "{run.model.committed.size}"
 }
 
 test "a board may be corrected at any moment of a cut, and the cut is never made on too little" {
@@ -657,13 +673,13 @@ test "a board may be corrected at any moment of a cut, and the cut is never made
       request look from south at 400
       read boards/oak
       """
-    model = audit(text, 1)
-    look = model.reports[Attempt { request: "look", number: 1, servers: ["boards"] }]
-    is_made = model.corrections[0].result is :made(_)
+    run = audit_settled_run(text, 1)
+    look = run.model.reports[Attempt { request: "look", number: 1, servers: ["boards"] }]
+    is_made = run.model.corrections[0].result is :made(_)
     expect vote_text(look.votes["boards"]) == "yes, oak is {if is_made { 500 } else { 1800 }}mm"
 
     // The request reaches the server at 5 ms, just after any correction of that time.
-    expect model.committed.has("table") == (at > 5)
+    expect run.model.committed.has("table") == (at > 5)
   }
 }
 
@@ -675,7 +691,7 @@ test "one sold board doesn't hold up the other orders for the queue" {
     text.add("append queue/saw r{number}\n")
   }
 
-  model = audit(text, 1)
-  expect model.committed.size == 29
-  expect model.fates["r30"].words() == "committed queue: saw gains r30 at place 29"
+  run = audit_settled_run(text, 1)
+  expect run.model.committed.size == 29
+  expect run.fates["r30"].words() == "committed queue: saw gains r30 at place 29"
 }
