@@ -1,4 +1,7 @@
-// A server's rules. It votes once on each attempt, and tells nobody until the vote is on disk.
+// A server's rules. It votes once on each attempt, and tells nobody until the vote is on disk. The
+// terms that its claims use are in the parts.
+part server_terms/votes, server_terms/locks, server_terms/corrections
+
 import ./lines { is_met, is_possible, is_receipt, is_written }
 import ./locks { Locks, count_of, is_contested, looks_at }
 import ./protocol {
@@ -68,195 +71,6 @@ pub type Server {
 
   // `locks` counts the locks of the undecided attempts and the drafts, and no others.
   claim are_counted(@locks, @disk.undecided, @drafts)
-
-spec fn are_counted(
-  locks: Locks,
-  undecided: Map<Attempt, Part>,
-  drafts: Map<Attempt, Draft>,
-) -> Bool {
-  opaque
-  every key: Text {
-    readers = undecided.values().count(part => looks_at(part, key))
-      + drafts.values().count(draft => looks_at(draft.locked, key))
-    writers = undecided.values().count(part => part.writes.has(key))
-      + drafts.values().count(draft => draft.locked.writes.has(key))
-    count_of(locks.readers, key) == readers and count_of(locks.writers, key) == writers
-  }
-}
-
-pub spec fn keeps_votes(before: Disk, after: Disk) -> Bool {
-  every attempt, vote in before.votes { after.votes.get(attempt) == vote }
-}
-
-pub spec fn comparisons_hold(cells: Map<Text, Text>, part: Part) -> Bool {
-  every key, expected in part.compares { is_met(expected, cells.get(key)) }
-}
-
-spec fn changes_are_possible(cells: Map<Text, Text>, part: Part) -> Bool {
-  every key, write in part.writes {
-    if write is :change(change) { is_possible(change, cells.get(key)) }
-  }
-}
-
-spec fn are_findings(cells: Map<Text, Text>, part: Part, findings: Findings) -> Bool {
-  are_readings(cells, part, findings.readings)
-    and are_receipts(cells, part, findings.receipts)
-    and every key, write in part.writes {
-      if write is :change(_) {
-        any it in findings.receipts { it.key == key }
-      }
-    }
-}
-
-// Each says what one of the part's changes will do to its cell.
-spec fn are_receipts(cells: Map<Text, Text>, part: Part, receipts: [KeyedReceipt]) -> Bool {
-  every it in receipts {
-    part.writes.get(it.key) is some(:change(change))
-      and is_receipt(change, cells.get(it.key), it.receipt)
-  }
-}
-
-// There's one reading for each cell that the part reads, and it's what that cell holds.
-pub spec fn are_readings(cells: Map<Text, Text>, part: Part, readings: [Reading]) -> Bool {
-  readings.map(reading => reading.key) == part.reads.keys() and every reading in readings {
-    part.reads.has(reading.key) and reading.value == cells.get(reading.key)
-  }
-}
-
-// Each is one of the part's comparisons or changes, which has failed, with what its cell holds.
-spec fn are_mismatches(cells: Map<Text, Text>, part: Part, mismatches: [Mismatch]) -> Bool {
-  every it in mismatches {
-    it.found == cells.get(it.key) and match it.check {
-      :compare(expected) => part.compares.get(it.key) == expected and not is_met(expected, it.found)
-      :change(change) =>
-        part.writes.get(it.key) == :change(change) and not is_possible(change, it.found)
-    }
-  }
-}
-
-// The vote names each of the part's failed comparisons and changes, except just those on a cell
-// that may be about to change.
-pub spec fn names_the_failures(server: Server, part: Part, vote: Vote) -> Bool {
-  comparisons = every key, expected in part.compares {
-    is_named = vote is :mismatched(failed)
-      and any it in failed { it.key == key and it.check is :compare(_) }
-    is_named
-      == (not is_met(expected, server.disk.cells.get(key))
-        and not is_about_to_change(server.disk, server.drafts, key))
-  }
-
-  comparisons and every key, write in part.writes {
-    if write is :change(change) {
-      is_named = vote is :mismatched(failed)
-        and any it in failed { it.key == key and it.check is :change(_) }
-      is_named
-        == (not is_possible(change, server.disk.cells.get(key))
-          and not is_about_to_change(server.disk, server.drafts, key))
-    }
-  }
-}
-
-// An undecided attempt has locked this cell for writing.
-spec fn is_about_to_change(disk: Disk, drafts: Map<Attempt, Draft>, key: Text) -> Bool {
-  any attempt: Attempt {
-    locked_by(disk, drafts, attempt) is some(other) and other.writes.has(key)
-  }
-}
-
-// What a vote on this part says about the cells is so.
-pub spec fn is_true_vote(cells: Map<Text, Text>, part: Part, vote: Vote) -> Bool {
-  match vote {
-    :yes(findings) => comparisons_hold(cells, part)
-      and changes_are_possible(cells, part)
-      and are_findings(cells, part, findings)
-    :mismatched(failed) => not failed.is_empty() and are_mismatches(cells, part, failed)
-    :busy(_) => true
-    :forced => false
-  }
-}
-
-// An undecided attempt has locked a cell that this part needs, or the other way around.
-spec fn is_locked_out(disk: Disk, drafts: Map<Attempt, Draft>, part: Part) -> Bool {
-  any attempt: Attempt {
-    locked_by(disk, drafts, attempt) is some(other)
-      and not (leaves_alone(part, other) and leaves_alone(other, part))
-  }
-}
-
-// An undecided attempt has locked this cell for comparing or reading.
-spec fn is_looked_at(disk: Disk, drafts: Map<Attempt, Draft>, key: Text) -> Bool {
-  any attempt: Attempt {
-    locked_by(disk, drafts, attempt) is some(other) and looks_at(other, key)
-  }
-}
-
-// This cell is the reason: the part and an undecided attempt both use it, and one of them writes
-// it.
-spec fn is_locked_against(disk: Disk, drafts: Map<Attempt, Draft>, part: Part, key: Text) -> Bool {
-  any attempt: Attempt {
-    locked_by(disk, drafts, attempt) is some(other) and clash(part, other, key)
-  }
-}
-
-spec fn clash(a: Part, b: Part, key: Text) -> Bool {
-  (a.writes.has(key) and (looks_at(b, key) or b.writes.has(key)))
-    or (looks_at(a, key) and b.writes.has(key))
-}
-
-spec fn locked_by(disk: Disk, drafts: Map<Attempt, Draft>, attempt: Attempt) -> Part? {
-  if drafts.get(attempt) is some(draft) { draft.locked } else { disk.undecided.get(attempt) }
-}
-
-spec fn leaves_alone(writer: Part, other: Part) -> Bool {
-  every key, _ in writer.writes {
-    not other.compares.has(key) and not other.reads.has(key) and not other.writes.has(key)
-  }
-}
-
-// Every write of the part has been made, and no other cell has changed.
-pub spec fn is_applied(part: Part, before: Map<Text, Text>, after: Map<Text, Text>) -> Bool {
-  every key: Text {
-    if part.writes.has(key) {
-      is_written(part.writes[key], before.get(key), after.get(key))
-    } else {
-      after.get(key) == before.get(key)
-    }
-  }
-}
-
-// A correction is refused just if the cell is locked against it, and then nothing changes.
-// Otherwise the value is on disk, and nothing else changes.
-pub spec fn is_corrected(
-  before: Server,
-  after: Server,
-  key: Text,
-  value: Value,
-  verdict: Verdict,
-) -> Bool {
-  is_locked = is_about_to_change(before.disk, before.drafts, key)
-    or (is_looked_at(before.disk, before.drafts, key) and value != before.disk.cells.get(key))
-
-  match verdict {
-    :locked => is_locked and identical(after, before)
-    :made(was) => not is_locked
-      and was == before.disk.cells.get(key)
-      and identical(after.disk, Disk { ..before.disk, cells: after.disk.cells })
-      and identical(after.drafts, before.drafts)
-      and every cell: Text {
-        after.disk.cells.get(cell) == if cell == key { value } else { before.disk.cells.get(cell) }
-      }
-  }
-}
-
-// A server sends only votes that are on its disk, and never an outcome.
-pub spec fn is_backed_by(disk: Disk, effect: Effect) -> Bool {
-  match effect {
-    :send(_, :vote(attempt, vote)) => disk.votes.get(attempt) == vote
-    :send(_, :stalled(attempt)) => disk.votes.has(attempt)
-    :start(_) => true
-    else => false
-  }
-}
 
 pub fn Server.new(take cells: Map<Text, Text>) -> Server { Server { disk: Disk { cells } } }
 
@@ -455,30 +269,6 @@ fn Server.judge(self, part: Part) -> Vote {
   if @locks.contested_key(part) is some(key) { return :busy(key) }
   readings = part.reads.map(key => Reading { key, value: @disk.cells.get(key) })
   :yes(Findings { readings, receipts })
-}
-
-proof fn counts_find_the_holders(server: Server, asked: Part, key: Text) {
-  claim is_contested(server.locks, asked, key)
-    == is_locked_against(server.disk, server.drafts, asked, key)
-  claim (count_of(server.locks.writers, key) > 0)
-    == is_about_to_change(server.disk, server.drafts, key)
-  claim (count_of(server.locks.readers, key) > 0) == is_looked_at(server.disk, server.drafts, key)
-
-  prove (count_of(server.locks.readers, key) > 0)
-    == ((any _, part in server.disk.undecided { looks_at(part, key) })
-      or any _, draft in server.drafts { looks_at(draft.locked, key) })
-
-  prove (count_of(server.locks.writers, key) > 0)
-    == ((any _, part in server.disk.undecided { part.writes.has(key) })
-      or any _, draft in server.drafts { draft.locked.writes.has(key) })
-
-  prove every attempt, part in server.disk.undecided {
-    locked_by(server.disk, server.drafts, attempt) is some(held) and identical(held, part)
-  }
-
-  prove every attempt, draft in server.drafts {
-    locked_by(server.disk, server.drafts, attempt) is some(held) and identical(held, draft.locked)
-  }
 }
 
 fn failed_comparisons(cells: Map<Text, Text>, locks: Locks, part: Part) -> List<Mismatch> {
