@@ -163,7 +163,7 @@ scenario, running the clock and the network, and printing are only tested.
 A *part* is a request's lines for one server. A server *locks* a part's cells from its yes until it
 learns the outcome, which can be long after the timeline reports it.
 
-All the nodes together (src/cluster.stet, src/origins.stet and src/retries.stet):
+All the nodes together (src/cluster.stet and src/cluster_terms/):
 
 - An outcome that's announced, or that a server acts on, is "committed" exactly when every involved
   server has a yes on disk.
