@@ -162,14 +162,7 @@ fn Cluster.deliver_to_server(edit self, name: Text, from: Node, message: Message
 
   effects = @servers[name].receive(from, message)
 
-  // Votes never change, so what was true before this step still is.
-  proof truths_last(old @servers, @servers)
-  proof order_lasts(old @servers, @servers)
-  prove every _, sent in @traffic.packets {
-    is_true_message(@servers, sent.from, sent.to, sent.message)
-  }
-
-  // So is all that's new.
+  proof truths_last(old @servers, @servers, @traffic)
   prove every effect in effects {
     if effect is :send(to, reply) { may_arrive(self, :server(name), to, reply) }
   }
@@ -230,18 +223,13 @@ pub fn Cluster.wake(edit self, node: Node, timer: Timer) -> List<Job> {
     :recovery => @recovery.wake(timer)
   }
 
-  // As in `deliver`, what was true still is, and so is all that's new.
-  prove keeps_votes(old @servers, @servers)
-  prove every _, sent in @traffic.packets {
-    is_true_message(@servers, sent.from, sent.to, sent.message)
-  }
+  proof truths_last(old @servers, @servers, @traffic)
 
   prove every effect in effects {
     if effect is :send(to, message) { is_true_message(@servers, node, to, message) }
   }
 
   prove every effect in effects { is_genuine_effect(@requests, effect) }
-  proof order_lasts(old @servers, @servers)
   prove every effect in effects {
     if effect is :send(_, message) { asks_in_order(@servers, message) }
   }
@@ -260,12 +248,7 @@ pub fn Cluster.correct(edit self, name: Text, key: Text, value: Value) -> Verdic
 
   verdict = @servers[name].correct(key, value)
 
-  // As in `deliver`, what was true still is.
-  proof truths_last(old @servers, @servers)
-  proof order_lasts(old @servers, @servers)
-  prove every _, sent in @traffic.packets {
-    is_true_message(@servers, sent.from, sent.to, sent.message)
-  }
+  proof truths_last(old @servers, @servers, @traffic)
 
   verdict
 }
@@ -285,12 +268,7 @@ pub fn Cluster.restart(edit self, node: Node) -> List<Job> {
     :recovery => @recovery.restart()
   }
 
-  // As in `deliver`, what was true still is.
-  proof truths_last(old @servers, @servers)
-  proof order_lasts(old @servers, @servers)
-  prove every _, sent in @traffic.packets {
-    is_true_message(@servers, sent.from, sent.to, sent.message)
-  }
+  proof truths_last(old @servers, @servers, @traffic)
 
   prove every effect in effects { effect is :start(_) }
   @traffic.post(node, effects)

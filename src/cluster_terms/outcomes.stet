@@ -88,8 +88,13 @@ spec fn may_arrive(cluster: Cluster, from: Node, to: Node, message: Message) -> 
     and asks_in_order(cluster.servers, message)
 }
 
-proof fn truths_last(before: Map<Text, Server>, after: Map<Text, Server>) {
+// Votes never change, so what was true of the disks before a step still is after it.
+proof fn truths_last(before: Map<Text, Server>, after: Map<Text, Server>, traffic: Traffic) {
   require keeps_votes(before, after)
+  require every _, sent in traffic.packets {
+    is_true_message(before, sent.from, sent.to, sent.message)
+  }
+
   claim every attempt: Attempt {
     every outcome: Outcome {
       if is_outcome(before, attempt, outcome) { is_outcome(after, attempt, outcome) }
@@ -101,6 +106,20 @@ proof fn truths_last(before: Map<Text, Server>, after: Map<Text, Server>) {
       if are_on_disk(before, attempt, votes) { are_on_disk(after, attempt, votes) }
     }
   }
+
+  claim every name: Text, attempt: Attempt, outcome: Outcome {
+    if may_be_told(before, name, attempt, outcome) { may_be_told(after, name, attempt, outcome) }
+  }
+
+  claim every _, sent in traffic.packets {
+    is_true_message(after, sent.from, sent.to, sent.message)
+  }
+
+  claim every attempt: Attempt {
+    if is_in_order(before, attempt) { is_in_order(after, attempt) }
+  }
+
+  order_lasts(before, after)
 }
 
 proof fn a_held_no_is_on_disk(servers: Map<Text, Server>) {
