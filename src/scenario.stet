@@ -73,8 +73,9 @@ fn Parser.read_line(edit self, line: Str) {
     fail @invalid("a control character")
   }
 
-  if not content.is_blank() {
-    @read_words(content.words().list())
+  words = content.words().list()
+  if not words.is_empty() {
+    @read_words(words)
     @is_after_blank = false
   } else if comment.is_empty() {
     @is_after_blank = true

@@ -147,6 +147,11 @@ expect problem_in(opening + "take queue/saw a b") == "5: expected 'take SERVER/K
 expect problem_in(opening + "take queue/saw a,b") == "5: expected one entry, and not 'a,b'"
 expect problem_in(opening + "append queue/saw --,a-,-b,é\ntake queue/planer --") == "none"
 
+test "an invisible character is a word, so its line isn't blank" {
+  word = each("\u{feff}", "\u{a0}", "\u{2003}", "\u{200b}")
+  expect problem_in("{word}{each("", "\t# #")}") == "3: no line begins with '{word}'"
+}
+
 test "an entry can't be empty or a dash" {
   word = each("-", ",", "a,", ",a", "a,,b", "-,a", "a,-", "a,-,b")
   expect problem_in(opening + "append queue/saw {word}")
