@@ -1,35 +1,137 @@
 # Compare and Commit Together
 
-A lumberyard's counters claim boards, record offcuts and update a cutting queue on different
-servers, all together or not at all. This program has the rules for each node, and a simulated
-network to run them on.
+This program simulates a lumberyard whose records are spread over several servers. One order may
+claim a board, record an offcut and join the cutting queue, and those have to happen all together or
+not at all, even if the counter that took the order dies halfway through. You write the orders and
+the faults in a text file, called a *scenario*. The program plays it on a simulated network, and
+prints what became of each order.
+
+## A first run
+
+This scenario is examples/first-order.txt. Each order is a *request*. It compares and changes
+*cells*, which are named values on a server, so `boards/oak` is the cell `oak` on the server
+`boards`.
+
+    # Two orders want one board, and the first counter dies just after it sends its order.
+    server boards queue
+    counter north south
+    set boards/oak free
+
+    request table from north at 0
+      compare boards/oak free
+      write boards/oak sold
+      append queue/saw table
+    crash north at 1
+
+    request shelf from south at 200
+      compare boards/oak free
+      write boards/oak sold
+      append queue/saw shelf
+
+Build the program, and play the scenario:
+
+    stet build
+    tmp/main run examples/first-order.txt
+
+The run prints a timeline, then each request's fate, and then the final cells:
+
+          0 ms  north sends table to boards, queue
+          1 ms  north crashes
+        142 ms  recovery: table committed
+                  boards: yes
+                  queue: yes, saw gains table at place 1
+        200 ms  south sends shelf to boards, queue
+        212 ms  south: shelf aborted
+                  boards: no, oak is sold (expected free)
+                  queue: yes, saw gains shelf at place 2
+
+    Requests
+      table  committed  queue: saw gains table at place 1
+      shelf  aborted    boards: no, oak is sold (expected free)
+
+    Cells
+      boards/oak  sold
+      queue/saw   table
+
+Both servers voted yes on the table, so the recovery node committed it without its counter. The
+shelf found the oak sold, so it changed nothing, even on the server that voted yes.
+
+There are more scenarios in examples/. The option `--trace` shows every message, and `--seed`
+decides the random delays and losses. The command `generate` makes up a scenario with many faults,
+and `run -` reads one from standard input.
+
+    tmp/main run examples/dead-counter.txt
+    tmp/main run examples/one-board.txt --trace
+    tmp/main generate --seed 7 --requests 50 | tmp/main run - --seed 3
+
+## What's proved, in short
+
+The compiler proves these rules for any number of nodes, whichever of them crash, and however their
+messages are lost, repeated or delayed:
+
+- An outcome that's announced or acted on is "committed" exactly when every involved server has a
+  yes on disk.
+- A vote on disk never changes, so a no that the recovery node has forced never becomes a yes.
+- A request with a failed comparison on any disk changes no cell on any server.
+- No request is carried out twice, and no subtraction takes more than its cell holds.
+
+It's only tested that every request finishes once the faults end, and that the summary lists each
+request with its own fate. Reading the scenario, running the clock and the network, and printing are
+only tested too. The proofs assume that a disk keeps what it has written, and that no message is
+corrupted. The last three sections of this page give the full account.
+
+## Scenarios
+
+A scenario is a text file that declares the nodes, and gives the opening stock, the requests and the
+faults. Times are simulated milliseconds. A value is one word, and `-` stands for a cell that
+doesn't exist. A word that begins with `#` starts a comment. Declare a node before you name it. The
+node `recovery` is always there.
+
+| Line | Meaning |
+|-|-|
+| `server NAME...`, `counter NAME...` | Declares nodes |
+| `set SERVER/KEY VALUE` | Opening stock |
+| `set SERVER/KEY VALUE at MS` | A correction: the server sets the cell then, or removes it with `-` |
+| `request NAME from COUNTER at MS` | A request, made of the lines below that follow it |
+| `compare SERVER/KEY VALUE` | Commit only if the cell holds this |
+| `compare SERVER/KEY at least AMOUNT`, or `at most` | Commit only if it holds that much, in that unit. Equal passes |
+| `read SERVER/KEY` | Report the cell as it was before the writes |
+| `write SERVER/KEY VALUE` | Set the cell, or remove it with `-` |
+| `add SERVER/KEY AMOUNT` | Add to the cell. Fails above 999999999 |
+| `subtract SERVER/KEY AMOUNT` | Subtract from it. Fails below zero |
+| `append SERVER/KEY ENTRIES` | Put an entry, or several joined by commas, at the end of a queue |
+| `take SERVER/KEY`, `take SERVER/KEY ENTRY` | Remove the front entry, or the first equal one. Fails if there's none |
+| `crash NODE at MS`, `restart NODE at MS` | The node loses its memory, and is down until it restarts |
+| `drop NODE to NODE from MS until MS` | Loses what's sent that way in that time |
+| `delay NODE to NODE by MS from MS until MS` | Holds it up instead |
+| `latency MS to MS` | How long a message takes (5 to 5) |
+| `loss PERCENT`, `duplicate PERCENT` | Random faults on every link (0) |
+| `attempts COUNT` | How many times a counter tries if it meets a lock (10) |
+| `stop at MS` | Ends the run then (see NOTES.md for the default) |
+
+A `set` with no time is bad input if the line before it belongs to a request, even the `request`
+line itself, since it's likely a slip for `write`. Lines that hold only a comment are passed over.
+After a blank line it's opening stock, and a correction may follow a request directly.
+
+An entry in an `append` line may not begin with `#`, so `append queue/saw a,#5` is bad input. A cell
+that gets such an entry in another way is still a queue. In `take queue/saw #5`, the last word is a
+comment, so that takes the front entry.
+
+## How a request is decided
 
 - A **counter** sends each server its part of a request (values to compare, read and write) in the
   first commit message. It announces the outcome when all have voted. It keeps nothing durable.
-- A **server** checks its part, locks its cells, writes its vote to disk, and only then answers. A
-  failed comparison comes before a lock, but a cell that's locked for writing isn't compared.
+- A **server** checks its part, locks its cells, writes its vote to disk, and only then answers. It
+  votes no if a comparison fails, or if another request's lock is in the way. A failed comparison
+  comes before a lock, but a cell that's locked for writing isn't compared.
 - The **recovery** node takes over when a server has waited too long. It collects the votes, has
-  each missing one written as a no, and prints the outcome and the failed comparisons.
+  each missing one written as a *forced* no, and prints the outcome and the failed comparisons.
 
 A no frees the boards at once. A counter or the recovery node that holds one tells each server that
 voted yes, without waiting for the missing votes. The report and any retry still wait for them all.
+A counter tries a request again only if every no was for a lock.
 
-## Running it
-
-    stet build
-    tmp/main run examples/dead-counter.txt            # three counters die, and recovery settles up
-    tmp/main run examples/one-board.txt --trace       # two want one board, with every message
-    tmp/main generate --seed 7 --requests 50 | tmp/main run - --seed 3
-
-A run prints a timeline, each request's fate, any corrections not made and the final cells. Part of
-the first one:
-
-       2000 ms  east sends bench to boards, offcuts, queue
-       2001 ms  east crashes
-       2142 ms  recovery: bench aborted
-                  boards: no, elm-9 is sold (expected free)
-                  offcuts: yes
-                  queue: yes
+## Reading the output
 
 The timeline speaks of *attempts*, each of which is one try at a request. So "shelf aborted" for a
 lock may be followed by "shelf (attempt 2) committed". "Requests" gives the request's fate. There, a
@@ -118,43 +220,41 @@ it, just before "Cells". Without the second `set`, this run would end:
 The other reason is `the server was down`. A correction has no row under "Requests", and doesn't
 itself affect the exit code.
 
-## Scenarios
+## How long a run takes
 
-Times are simulated milliseconds. A value is one word, and `-` is a cell that doesn't exist. A word
-that begins with `#` starts a comment. Declare a node before you name it. `recovery` is always
-there.
+A day of 100,000 requests takes 5 to 10 seconds and 770 MB. test/growth.sh checks that bursts and
+long lists of faults are as quick. Each append or take reads its whole queue, so filling one with
+10,000 entries, a request each, takes about a second (test/queue.sh), and that grows with the square
+of its length.
 
-| Line | Meaning |
-|-|-|
-| `server NAME...`, `counter NAME...` | Declares nodes |
-| `set SERVER/KEY VALUE` | Opening stock |
-| `set SERVER/KEY VALUE at MS` | A correction: the server sets the cell then, or removes it with `-` |
-| `request NAME from COUNTER at MS` | A request, made of the lines below that follow it |
-| `compare SERVER/KEY VALUE` | Commit only if the cell holds this |
-| `compare SERVER/KEY at least AMOUNT`, or `at most` | Commit only if it holds that much, in that unit. Equal passes |
-| `read SERVER/KEY` | Report the cell as it was before the writes |
-| `write SERVER/KEY VALUE` | Set the cell, or remove it with `-` |
-| `add SERVER/KEY AMOUNT` | Add to the cell. Fails above 999999999 |
-| `subtract SERVER/KEY AMOUNT` | Subtract from it. Fails below zero |
-| `append SERVER/KEY ENTRIES` | Put an entry, or several joined by commas, at the end of a queue |
-| `take SERVER/KEY`, `take SERVER/KEY ENTRY` | Remove the front entry, or the first equal one. Fails if there's none |
-| `crash NODE at MS`, `restart NODE at MS` | The node loses its memory, and is down until it restarts |
-| `drop NODE to NODE from MS until MS` | Loses what's sent that way in that time |
-| `delay NODE to NODE by MS from MS until MS` | Holds it up instead |
-| `latency MS to MS` | How long a message takes (5 to 5) |
-| `loss PERCENT`, `duplicate PERCENT` | Random faults on every link (0) |
-| `attempts COUNT` | How many times a counter tries if it meets a lock (10) |
-| `stop at MS` | Ends the run then (see NOTES.md for the default) |
+**A node that's down, or a link that's cut or delayed, can make a run take minutes.** A counter or
+the recovery node asks a silent server again at a fixed rate (every 30 ms at the default latency),
+and each message is simulated. So the time grows with the number of requests that wait, times the
+simulated time that each one waits. If requests keep coming during a fault, that's the square of the
+fault's length.
 
-A `set` with no time is bad input if the line before it belongs to a request, even the `request`
-line itself, since it's likely a slip for `write`. Lines that hold only a comment are passed over.
-After a blank line it's opening stock, and a correction may follow a request directly.
+- With a node down, a request that needs it waits until it restarts, or the run ends.
+- On a cut link, a counter goes on asking until the link is back, even after recovery has decided.
+- On a delayed link, it asks for as long as the delay lasts. All those messages are on their way at
+  once, so memory grows too.
 
-An entry in an `append` line may not begin with `#`, so `append queue/saw a,#5` is bad input. A cell
-that gets such an entry in another way is still a queue. In `take queue/saw #5`, the last word is a
-comment, so that takes the front entry.
+These were measured with two servers in each request, and the fault on one of them:
 
-## What's proved
+| Requests | Fault | Time |
+|-|-|-|
+| 200 over an eight-hour day | None | 0.01 s |
+| The same | The server is down for the last four hours | 35 s |
+| The same | The counter's link to it is cut for those hours | 15 s |
+| The same | That link is delayed by ten minutes in those hours | 6 s |
+| 400 over that day | The server is down for the last four hours | 74 s |
+| 1,000 in an hour | That link is delayed by ten minutes all hour | 55 s, and 2.2 GB |
+| One | `drop n to q from 0 until 4294967295` | 70 s |
+
+`stop at` bounds the time, since nothing after it is simulated. Without it, a run that's still
+waiting goes on past the end of its last fault. With `stop at 28800000`, which is eight hours, the
+last of these takes half a second.
+
+## What's proved, in full
 
 These rules hold for any number of nodes, and any order of deliveries, losses, repeats, timeouts,
 crashes and corrections. They cover the nodes' disks, messages and announcements. Reading the
@@ -163,7 +263,7 @@ scenario, running the clock and the network, and printing are only tested.
 A *part* is a request's lines for one server. A server *locks* a part's cells from its yes until it
 learns the outcome, which can be long after the timeline reports it.
 
-All the nodes together (src/cluster.stet and src/cluster_terms/):
+These rules are about all the nodes together (src/cluster.stet and src/cluster_terms/):
 
 - An outcome that's announced, or that a server acts on, is "committed" exactly when every involved
   server has a yes on disk.
@@ -193,7 +293,7 @@ All the nodes together (src/cluster.stet and src/cluster_terms/):
 - A server that's up refuses a correction exactly when the cell is locked for writing, or is locked
   for comparing or reading and the value differs. Then nothing changes.
 
-What one line does to one cell, whatever text the cell holds (src/lines.stet):
+These say what one line does to one cell, whatever text the cell holds (src/lines.stet):
 
 - `at least`, `at most` and each change fail exactly when the table above and NOTES.md say so.
 - Nothing is overdrawn: a subtraction is made only on a cell that holds at least that much of that
@@ -201,8 +301,8 @@ What one line does to one cell, whatever text the cell holds (src/lines.stet):
 - An append keeps every entry in its place, and puts its own behind them, from the place that it
   gave. A take removes just the entry that it gives, and keeps the rest in order.
 
-What each node does when it's handed a request, a message or a timeout (in that node's own file).
-That it is handed them, and so that a request ever finishes, is only tested.
+These say what each node does when it's handed a request, a message or a timeout, and are in that
+node's own file. That it is handed them, and so that a request ever finishes, is only tested.
 
 - A counter sends each server its part, asks the silent ones again on a timeout, and announces the
   outcome to them all on the last vote. If every no was for a lock, it tries again, up to its limit.
@@ -218,7 +318,7 @@ That it is handed them, and so that a request ever finishes, is only tested.
   to every involved server on the last vote, and repeats it to a server that asks later. While a
   vote is missing, it answers a server only to free it, when it holds that server's yes and a no.
 
-The fates under "Requests" (src/summary.stet):
+These are about the fates under "Requests" (src/summary.stet):
 
 - "Committed" means that an attempt has every yes on disk. "Aborted" means that an attempt has a no
   on disk, and if a vote is missing, that no is a failed comparison or a forced no. "Undecided" is
@@ -226,7 +326,7 @@ The fates under "Requests" (src/summary.stet):
 - That each row is about its own request's last attempt is only tested, and so is "not done". So it
   isn't proved that a request which committed is listed as committed.
 
-The corrections that are chosen for "Corrections not made" (src/summary.stet):
+This says which corrections are chosen for "Corrections not made" (src/summary.stet):
 
 - Given what became of each correction, they're exactly the refused ones with no later one of that
   cell that was made, in the same order. Keeping that record, and printing the rows, are only
@@ -237,9 +337,10 @@ submission.
 
 ## What's only tested
 
-src/model.tests checks the first five under random faults, against a model that works out every
-vote. Its runs include ones that stop in the middle of a commit, ones in which a server or the
-recovery node stays down, and ones with few attempts.
+src/whole_runs.tests checks all but the last of these under random faults, against a model
+(src/model.tests) that works out every vote. Its runs include ones that stop in the middle of a
+commit, ones in which a server or the recovery node stays down, and ones with few attempts. The
+tests of the command itself are in src/main.tests and src/runs/.
 
 - That the steps add up: messages are carried, timers fire, and so every request is settled and
   every lock released once the faults end, and every attempt that got a vote is reported.
@@ -261,34 +362,4 @@ recovery node stays down, and ones with few attempts.
 
 A disk never loses what it has finished writing, and an outcome and its writes reach it as one
 change. Messages aren't corrupted. Nothing is saved between runs, and no vote is forgotten within
-one. A day of 100,000 requests takes 5 to 10 seconds and 770 MB. test/growth.sh checks that bursts
-and long lists of faults are as quick. Each append or take reads its whole queue, so filling one
-with 10,000 entries, a request each, takes about a second (test/queue.sh), and that grows with the
-square of its length.
-
-**A node that's down, or a link that's cut or delayed, can make a run take minutes.** A counter or
-the recovery node asks a silent server again at a fixed rate (every 30 ms at the default latency),
-and each message is simulated. So the time grows with the number of requests that wait, times the
-simulated time that each one waits. If requests keep coming during a fault, that's the square of the
-fault's length.
-
-- With a node down, a request that needs it waits until it restarts, or the run ends.
-- On a cut link, a counter goes on asking until the link is back, even after recovery has decided.
-- On a delayed link, it asks for as long as the delay lasts. All those messages are on their way at
-  once, so memory grows too.
-
-These were measured with two servers in each request, and the fault on one of them:
-
-| Requests | Fault | Time |
-|-|-|-|
-| 200 over an eight-hour day | None | 0.01 s |
-| The same | The server is down for the last four hours | 35 s |
-| The same | The counter's link to it is cut for those hours | 15 s |
-| The same | That link is delayed by ten minutes in those hours | 6 s |
-| 400 over that day | The server is down for the last four hours | 74 s |
-| 1,000 in an hour | That link is delayed by ten minutes all hour | 55 s, and 2.2 GB |
-| One | `drop n to q from 0 until 4294967295` | 70 s |
-
-`stop at` bounds the time, since nothing after it is simulated. Without it, a run that's still
-waiting goes on past the end of its last fault. With `stop at 28800000`, which is eight hours, the
-last of these takes half a second.
+one.
