@@ -182,9 +182,23 @@ of the board, so it doesn't join the queue, and the shelf gets that place:
       offcuts/count  1
       queue/saw      shelf-left,shelf-right
 
-A change is the request's one write of its cell, and locks it as a write does. So orders that want
-one queue at the same moment take turns, by retrying. All that this page says of a failed comparison
-is true of a failed change too. NOTES.md says just what an amount and a queue are.
+A change is the request's one write of its cell, and locks it as a write does. All that this page
+says of a failed comparison is true of a failed change too. NOTES.md says just what an amount and a
+queue are.
+
+## When many requests want one queue
+
+A request that meets a lock doesn't wait in line. Its counter tries it again after a random time,
+which has three results that you might not expect. The figures are for the default seed.
+
+- **Requests keep no order, even from one counter.** Appends of `a` at 0, `b` at 5 and `c` at 15
+  leave `a,c,b`, because `b` meets a lock and `c` gets in before it's tried again.
+- **A rush on one queue can use up the default attempts, and the exit code is still 0.** Of 100
+  appends at one moment, 25 are aborted. An `attempts` line raises the limit, and with
+  `attempts 1000` they all commit.
+- **The default stop can cut off a huge burst, even with no faults.** With `attempts 1000`, 467 of
+  5,000 appends at one moment are left undecided. A `stop at` line can set a later stop, and with
+  `stop at 600000` they all commit.
 
 ## Corrections
 
