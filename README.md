@@ -221,9 +221,11 @@ The first correction is refused, because the table has been promised its cut fro
 
 A cell stays locked until its server learns the outcome, which is a little after the report. Setting
 it to the value that it holds already is allowed, unless it's locked for writing. A server that's
-down makes no correction either: `boards is down, and can't set oak`. A refused correction is never
-tried again, so key it in afresh. Until a later correction of that cell is made, the summary lists
-it, just before "Cells". Without the second `set`, this run would end:
+down makes no correction either: `boards is down, and can't set oak`.
+
+A correction doesn't wait for a lock, because a count that landed late would wipe out a cut. A
+refused one is never tried again, so key it in afresh. Until a later correction of that cell is
+made, the summary lists it, just before "Cells". Without the second `set`, this run would end:
 
     Corrections not made
       boards/oak to 1500mm at 10 ms: the cell was locked
@@ -322,7 +324,8 @@ node's own file. That it is handed them, and so that a request ever finishes, is
   outcome to them all on the last vote. If every no was for a lock, it tries again, up to its limit.
   One request never disturbs its work on another, and a crash leaves it with nothing.
 - A no doesn't wait for the missing votes. On the first no, a counter or the recovery node sends the
-  abort to each server whose yes it holds. It does the same for each yes that arrives later.
+  abort to each server whose yes it holds. It does the same for each yes that arrives later, even a
+  repeated one, while a vote is still missing.
 - A server that's asked repeats the vote on its disk. If it has cast none, it starts to write one,
   and sends that when the write is done. If the recovery node asked, that's a forced no. If a
   counter did, it's a yes, unless a lock is in the way or a comparison fails.
