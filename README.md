@@ -372,7 +372,7 @@ tests of the command itself are in src/main.tests and src/runs/.
 - That a fate which a stopped run prints for a request that it has sent is either "undecided" or
   the one that the whole run gives, apart from the votes that it gives as missing.
 - The order in which a vote lists its changes and its failures, and the changes in a committed row.
-- That each correction has one turn, at its time, and isn't made by a server that's down.
+- That each correction is keyed in once, at its time, and isn't made by a server that's down.
 - Reading scenarios, the simulated clock and network, the timeline's words and the exit codes.
 
 ## What the simulation assumes
